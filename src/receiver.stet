@@ -1,0 +1,52 @@
+// The receiving end of a stream. It puts segments back in order, and holds their bytes until the
+// application reads them.
+import ./stream { Receipt, Segment }
+
+// What one read gives the application. If the stream closes, it does so after `bytes`.
+pub data Delivery { bytes: List<u8>, closes: Bool = false }
+
+pub type Receiver {
+  pub readonly window: Size,  // The limit on unread bytes.
+  pub readonly consumed: Size = 0,  // The application has read the bytes before this offset.
+  pub readonly received: Size = 0,  // Every byte before this offset has arrived.
+  pub readonly slots: Deque<u8?> = Deque(),  // The bytes from `consumed` on, with none in the gaps.
+  pub readonly end: Size? = none,  // The stream's size, once the closing notice has arrived.
+  pub readonly is_closed: Bool = false,  // The application has been given that notice.
+}
+  claim @slots.size <= @window
+  claim @consumed <= @received <= @consumed + @slots.size
+  claim every i in 0..@received - @consumed { @slots[i] is not none }
+
+pub fn Receiver.new(window: Size) -> Receiver { Receiver { window } }
+
+pub fn Receiver.limit(self) -> Int { @consumed + @window }
+
+pub fn Receiver.receipt(self) -> Receipt {
+  Receipt { received: @received, limit: @limit(), knows_end: @end is not none }
+}
+
+pub fn Receiver.accept(edit self, segment: Segment) {
+  require segment.end() <= @limit()
+
+  while @consumed + @slots.size < segment.end() { @slots.push_back(none) }
+  for offset in max(segment.start, @received)..segment.end() {
+    @slots[offset - @consumed] = segment.bytes[offset - segment.start]
+  }
+
+  while @received - @consumed < @slots.size and @slots[@received - @consumed] is not none {
+    @received += 1
+  }
+
+  if segment.is_last { @end = segment.end() }
+}
+
+// Gives the application all that has arrived in order.
+pub fn Receiver.read(edit self) -> Delivery {
+  bytes =
+    List.filled_by(@received - @consumed, i => @slots[i] else panic("a gap before `received`"))
+  for _ in 0..bytes.size { @slots.pop_front() }
+  @consumed = @received
+  closes = @end == @consumed and not @is_closed
+  if closes { @is_closed = true }
+  Delivery { bytes, closes }
+}
