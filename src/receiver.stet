@@ -28,6 +28,9 @@ pub fn Receiver.receipt(self) -> Receipt {
 pub fn Receiver.accept(edit self, segment: Segment) {
   require segment.end() <= @limit()
 
+  // A segment that leaves no gap can be read at once.
+  claim if segment.start <= old @received { @received >= segment.end() }
+
   while @consumed + @slots.size < segment.end() { @slots.push_back(none) }
   for offset in max(segment.start, @received)..segment.end() {
     @slots[offset - @consumed] = segment.bytes[offset - segment.start]
@@ -42,9 +45,19 @@ pub fn Receiver.accept(edit self, segment: Segment) {
 
 // Gives the application all that has arrived in order.
 pub fn Receiver.read(edit self) -> Delivery {
+  claim result.bytes.size == old (@received - @consumed)
+  claim result.closes == (@end == @received and not old @is_closed)
+
   bytes =
     List.filled_by(@received - @consumed, i => @slots[i] else panic("a gap before `received`"))
-  for _ in 0..bytes.size { @slots.pop_front() }
+  spec before = @slots
+  for done in 0..bytes.size {
+    invariant @slots.size == before.size - done
+    invariant every i in 0..@slots.size { @slots[i] == before[done + i] }
+
+    @slots.pop_front()
+  }
+
   @consumed = @received
   closes = @end == @consumed and not @is_closed
   if closes { @is_closed = true }
