@@ -1,0 +1,105 @@
+// The channels of one endpoint: which of them sends next, and when each resends.
+import ./receiver { Receiver }
+import ./sender { Sender }
+import ./stream { Receipt, Segment }
+
+pub type Kind = keys | bulk
+
+// What both endpoints have agreed on. The window limits the unread bytes in each direction.
+pub data Terms { kind: Kind, window: Size }
+
+// A segment, and the index of its channel.
+pub data Chunk { channel: Size, segment: Segment }
+
+pub data Channel {
+  kind: Kind,
+  sender: Sender,
+  receiver: Receiver,
+  last_turn: Int = 0,
+  waiting_since: Duration = 0s,  // When the sender last had no receipt to wait for, or got one.
+}
+
+pub type Channels { pub all: List<Channel>, turns: Int = 0 }
+
+pub fn Channels.new(terms: [Terms]) -> Channels {
+  Channels {
+    all: terms.map(each => Channel {
+      kind: each.kind,
+      sender: Sender(each.window),
+      receiver: Receiver(each.window),
+    }),
+  }
+}
+
+// Whether the channel has a keystroke that it's allowed to send, at or after offset `from`.
+pub spec fn has_keystroke(channel: Channel, from: Int) -> Bool {
+  channel.kind is :keys and from < channel.sender.written() and from < channel.sender.limit
+}
+
+// Sends from the channel whose turn it is, or returns none if no channel is ready.
+pub fn Channels.send(edit self, max_bytes: Size) -> Chunk? {
+  // Bulk is never sent while a keystroke could be.
+  claim if result is some(chunk) and (old @all)[chunk.channel].kind is :bulk {
+    every channel in old @all { not has_keystroke(channel, channel.sender.next) }
+  }
+
+  // A channel that's blocked doesn't hold up the others.
+  claim if result is none {
+    every channel in old @all { not channel.sender.is_ready() }
+  }
+
+  index = try (@next_in_turn(:keys) else @next_in_turn(:bulk))
+  @turns += 1
+  edit channel = @all[index]
+  channel.last_turn = @turns
+  Chunk { channel: index, segment: channel.sender.send(max_bytes) }
+}
+
+// Of the ready channels of one kind, finds the one whose last turn was longest ago.
+fn Channels.next_in_turn(self, kind: Kind) -> Size? {
+  claim match result {
+    some(index) => index < @all.size and @all[index].kind == kind
+    none => every channel in @all { channel.kind != kind or not channel.sender.is_ready() }
+  }
+
+  var found: Size? = none
+  for index, channel in @all {
+    invariant match found {
+      some(best) => best < index and @all[best].kind == kind
+      none => every i in 0..index { @all[i].kind != kind or not @all[i].sender.is_ready() }
+    }
+
+    if channel.kind != kind or not channel.sender.is_ready() { continue }
+    if found is some(best) and @all[best].last_turn <= channel.last_turn { continue }
+    found = index
+  }
+
+  found
+}
+
+pub fn Channels.receipts(self) -> List<Receipt> { @all.map(channel => channel.receiver.receipt()) }
+
+pub fn Channels.acknowledge(edit self, now: Duration, receipts: [Receipt]) {
+  require receipts.size == @all.size
+
+  for index, receipt in receipts {
+    edit channel = @all[index]
+    if receipt.received > channel.sender.acknowledged { channel.waiting_since = now }
+    channel.sender.acknowledge(receipt)
+  }
+}
+
+// Rewinds each channel that has waited `timeout` for a receipt. Call it before each round of sends.
+pub fn Channels.rewind_overdue(edit self, now: Duration, timeout: Duration) {
+  for edit channel in @all {
+    if now - channel.waiting_since >= timeout { channel.sender.rewind() }
+    if not channel.sender.awaits_receipt() { channel.waiting_since = now }
+  }
+}
+
+pub fn Channels.rewind_all(edit self) {
+  claim @all.size == old @all.size
+  claim every channel in @all { channel.sender.next == channel.sender.acknowledged }
+
+  for edit channel in @all { channel.sender.rewind() }
+}
