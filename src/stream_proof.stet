@@ -4,7 +4,8 @@
 // Each method of Link is one thing that can happen. All that was ever sent stays in flight, and may
 // arrive at any time, any number of times or never, which covers loss, repeats, reordering and
 // crashed relays. The claims on Link hold after any sequence of those steps.
-import ./receiver { Delivery, Receiver }
+import ./ledger { StreamState }
+import ./receiver { Receiver }
 import ./sender { Sender }
 import ./stream { Receipt, Segment }
 
@@ -17,6 +18,7 @@ pub type Link {
   notices: Int = 0,         // How many closing notices it has been given.
   segments: List<Segment> = [],
   receipts: List<Receipt> = [],
+  states: List<StreamState> = [],  // Every relay's record of the stream, however stale.
 }
   // Bytes are read once and in order.
   claim @output.size <= @written.size and @output == @written[..@output.size]
@@ -40,6 +42,10 @@ pub type Link {
     segment.end() <= @sender.sent and is_part(segment, @written, @is_closed)
   }
   claim every receipt in @receipts { is_earned(receipt, @receiver) }
+  claim every state in @states {
+    is_earned(state.receipt, @receiver)
+      and if state.end is some(end) { @is_closed and end == @written.size and end <= @sender.sent }
+  }
 
 spec fn holds_rest(sender: Sender, written: [u8]) -> Bool {
   sender.acknowledged + sender.kept.size == written.size
@@ -104,4 +110,33 @@ pub fn Link.read(edit self) {
   delivery = @receiver.read()
   @output.extend(delivery.bytes)
   if delivery.closes { @notices += 1 }
+}
+
+// A relay takes the session in after a crash, and knows nothing of it.
+pub fn Link.start_blank(edit self) { @states.push(StreamState {}) }
+
+pub fn Link.hand_over(edit self, relay: Size) {
+  require relay < @states.size
+
+  @states.push(@states[relay])
+}
+
+pub fn Link.forward_segment(edit self, relay: Size, index: Size) {
+  require relay < @states.size, index < @segments.size
+
+  @states[relay].note_segment(@segments[index])
+}
+
+pub fn Link.forward_receipt(edit self, relay: Size, index: Size) {
+  require relay < @states.size, index < @receipts.size
+
+  @states[relay].note_receipt(@receipts[index])
+}
+
+// A relay tells the two ends what it knows, so that they can resume.
+pub fn Link.resume(edit self, relay: Size) {
+  require relay < @states.size
+
+  @receipts.push(@states[relay].receipt)
+  if @states[relay].closing_notice() is some(notice) { @segments.push(notice) }
 }
