@@ -1,0 +1,135 @@
+// The rules that a client or a host follows. Like a relay, it's given the time and its packets, and
+// adds those that it sends to `out`.
+import ./channels { Channels, Terms }
+import ./ledger { Ledger, Side }
+import ./protocol { Leg, Packet, Route, SessionId, Timing, ToEnd, ToRelay, Traffic }
+import ./receiver { Delivery }
+
+const max_segment_bytes = 1200
+
+pub data Config {
+  timing: Timing,
+  rate: Size,  // How many bytes an endpoint may send in one tick.
+  relay_count: Size,
+}
+
+pub type Endpoint {
+  config: Config,
+  session: SessionId,
+  side: Side,
+  pub readonly route: Route,
+  pub readonly channels: Channels,
+  receipts_due_at: Duration = 0s,
+  join_due_at: Duration,  // This is put off for as long as traffic arrives.
+  join_attempts: Int = 0,
+}
+
+pub fn Endpoint.new(config: Config, leg: Leg, terms: [Terms]) -> Endpoint {
+  Endpoint {
+    config,
+    session: leg.session,
+    side: leg.side,
+    route: leg.route,
+    channels: Channels(terms),
+    join_due_at: config.timing.silence(),
+  }
+}
+
+pub fn Endpoint.write(edit self, channel: Size, bytes: [u8]) {
+  @channels.all[channel].sender.write(bytes)
+}
+
+pub fn Endpoint.close(edit self, channel: Size) { @channels.all[channel].sender.close() }
+
+pub fn Endpoint.read(edit self, now: Duration, channel: Size) -> Delivery {
+  delivery = @channels.all[channel].receiver.read()
+  if not delivery.bytes.is_empty() { @receipts_due_at = now }
+  delivery
+}
+
+pub fn Endpoint.receive(
+  edit self,
+  now: Duration,
+  route: Route,
+  message: ToEnd,
+  edit out: List<Packet>,
+) {
+  match message {
+    :traffic(traffic) => {
+      if route == @route { @put_off_joining(now) }
+      @accept(now, traffic)  // Offsets mean the same on every route, so it's good whatever its own.
+    }
+    :resume(_) if route < @route => out.push(@packet(route, :superseded))
+    :resume(ledger) => if route > @route { @resume(now, route, ledger) }
+  }
+}
+
+fn Endpoint.accept(edit self, now: Duration, traffic: Traffic) {
+  match traffic {
+    :chunk(chunk) => {
+      @channels.all[chunk.channel].receiver.accept(chunk.segment)
+      @receipts_due_at = now
+    }
+    :receipts(receipts) => @channels.acknowledge(now, receipts)
+  }
+}
+
+fn Endpoint.resume(edit self, now: Duration, route: Route, ledger: Ledger) {
+  // Whatever the old route may have swallowed is waiting to be sent again.
+  claim every channel in @channels.all { channel.sender.next == channel.sender.acknowledged }
+
+  @route = route
+  @receipts_due_at = now
+  @put_off_joining(now)
+  for index, state in ledger.sent_by(@side.other()) {
+    if state.closing_notice() is some(notice) { @channels.all[index].receiver.accept(notice) }
+  }
+
+  @channels.acknowledge(now, ledger.sent_by(@side).map(state => state.receipt))
+  @channels.rewind_all()
+}
+
+pub fn Endpoint.tick(edit self, now: Duration, edit out: List<Packet>) {
+  if now >= @receipts_due_at {
+    out.push(@packet(@route, :traffic(:receipts(@channels.receipts()))))
+    @receipts_due_at = now + @config.timing.heartbeat()
+  }
+
+  // Only the client looks for a relay, so that the two ends don't pull different ways.
+  if @side is :client and now >= @join_due_at { @ask_to_join(now, edit out) }
+
+  @channels.rewind_overdue(now, @config.timing.timeout)
+  @send_chunks(edit out)
+}
+
+fn Endpoint.send_chunks(edit self, edit out: List<Packet>) {
+  var budget = @config.rate
+  while budget > 0 and @channels.send(min(budget, max_segment_bytes)) is some(chunk) {
+    budget -= chunk.segment.bytes.size
+    out.push(@packet(@route, :traffic(:chunk(chunk))))
+  }
+}
+
+// Asks the next relay in turn to take the session. The endpoint stays on its route until one does,
+// since the silence may only be bad luck.
+fn Endpoint.ask_to_join(edit self, now: Duration, edit out: List<Packet>) {
+  @join_attempts += 1
+
+  // Sessions start from different relays, so that they don't all land on one.
+  spread = @session % max(@config.relay_count - 1, 1)
+  relay = (@route.relay + spread + @join_attempts) % @config.relay_count
+
+  // The epoch keeps rising, in case the host is following a route that the client never heard of.
+  route = Route { epoch: @route.epoch + @join_attempts, relay }
+  out.push(@packet(route, :join(@channels.all.size)))
+  @join_due_at = now + @config.timing.heartbeat()
+}
+
+fn Endpoint.put_off_joining(edit self, now: Duration) {
+  @join_due_at = now + @config.timing.silence()
+  @join_attempts = 0
+}
+
+fn Endpoint.packet(self, route: Route, take message: ToRelay) -> Packet {
+  :to_relay(Leg { session: @session, side: @side, route }, message)
+}

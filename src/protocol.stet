@@ -1,0 +1,49 @@
+// The packets that nodes exchange. The network may lose, repeat and reorder them, but nobody forges
+// or damages one.
+import ./channels { Chunk }
+import ./ledger { Ledger, Side }
+import ./stream { Receipt }
+
+pub type RelayId = Size
+pub type SessionId = Size
+
+// Which relay carries a session. Each change of relay makes a later route, and an endpoint follows
+// the latest that it has heard of. So if two relays claim a session, both ends choose the same one.
+pub data Route { epoch: Int, relay: RelayId }
+
+pub Route is Ordered
+
+pub fn Route.then(self, relay: RelayId) -> Route { Route { epoch: @epoch + 1, relay } }
+
+// The path between one end of a session and the relay that a route names.
+pub data Leg { session: SessionId, side: Side, route: Route }
+
+// What a relay passes from one end to the other.
+pub type Traffic =
+  | chunk(Chunk)
+  | receipts(List<Receipt>)  // There's one for each channel. They double as a heartbeat.
+
+pub type ToRelay =
+  | traffic(Traffic)
+  | join(channel_count: Size)  // The client has lost its relay, and asks for this new route.
+  | superseded                 // The end is following a later route.
+
+pub type ToEnd =
+  | traffic(Traffic)
+  | resume(Ledger)  // Follow this route, from what the ledger says.
+
+pub type Packet = to_relay(Leg, ToRelay) | to_end(Leg, ToEnd)
+
+// Every timer is derived from one timeout, which outlasts a round trip between the two ends.
+pub data Timing { timeout: Duration }
+
+// A round trip is four hops, and the margin is for the nodes' own ticks.
+pub fn Timing.for_hop(longest_delay: Duration) -> Timing {
+  Timing { timeout: longest_delay * 4 + 20ms }
+}
+
+// How often a message that may be lost is repeated.
+pub fn Timing.heartbeat(self) -> Duration { @timeout / 2 }
+
+// How long a client hears nothing from its host before it looks for another relay.
+pub fn Timing.silence(self) -> Duration { @timeout * 4 }
