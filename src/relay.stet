@@ -1,0 +1,66 @@
+// The rules that a relay follows. It's given the time and its packets, and adds those that it sends
+// to `out`. It keeps nothing through a crash.
+import ./ledger { Ledger, Side }
+import ./protocol { Leg, Packet, RelayId, Route, SessionId, Timing, ToRelay, Traffic }
+
+data Session {
+  route: Route,
+  ledger: Ledger,
+  resume_due_at: [Duration; 2],  // For each side. It's put off for as long as that side is heard.
+}
+
+pub type Relay { id: RelayId, timing: Timing, sessions: Map<SessionId, Session> = Map() }
+
+pub fn Relay.new(id: RelayId, timing: Timing) -> Relay { Relay { id, timing } }
+
+pub fn Relay.session_count(self) -> Size { @sessions.size }
+
+pub fn Relay.route_of(self, id: SessionId) -> Route? { @sessions.get(id)?.route }
+
+// Starts to carry a session, unless it already does so on this route or a later one.
+pub fn Relay.adopt(edit self, now: Duration, id: SessionId, route: Route, ledger: Ledger) {
+  match edit @sessions.get(id) {
+    some(session) => if route > session.route { session.reroute(now, route) }
+    none => @sessions[id] = Session { route, ledger, resume_due_at: [now, now] }
+  }
+}
+
+fn Session.reroute(edit self, now: Duration, route: Route) {
+  @route = route
+  @resume_due_at = [now, now]
+}
+
+pub fn Relay.receive(edit self, now: Duration, leg: Leg, message: ToRelay, edit out: List<Packet>) {
+  // Only a join may name a route that isn't in use here. Anything else is a straggler.
+  if message is not :join(_) and @route_of(leg.session) != leg.route { return }
+
+  match message {
+    :join(channel_count) => @adopt(now, leg.session, leg.route, Ledger(channel_count))
+    :traffic(traffic) => @forward(now, leg, traffic, edit out)
+    :superseded => _ = @sessions.swap_remove(leg.session)
+  }
+}
+
+fn Relay.forward(edit self, now: Duration, leg: Leg, traffic: Traffic, edit out: List<Packet>) {
+  edit session = @sessions.get(leg.session) else panic("the route was just checked")
+  session.resume_due_at[Int(leg.side)] = now + @timing.timeout
+  match traffic {
+    :chunk(chunk) => session.ledger.sent_by(leg.side)[chunk.channel].note_segment(chunk.segment)
+    :receipts(receipts) => for channel, receipt in receipts {
+      session.ledger.sent_by(leg.side.other())[channel].note_receipt(receipt)
+    }
+  }
+
+  out.push(:to_end(Leg { ..leg, side: leg.side.other() }, :traffic(traffic)))
+}
+
+pub fn Relay.tick(edit self, now: Duration, edit out: List<Packet>) {
+  // A silent end has either missed its `resume`, or moved on, and then it answers `superseded`.
+  for id, edit session in @sessions {
+    for side in Side.all {
+      if now < session.resume_due_at[Int(side)] { continue }
+      session.resume_due_at[Int(side)] = now + @timing.heartbeat()
+      out.push(:to_end(Leg { session: id, side, route: session.route }, :resume(session.ledger)))
+    }
+  }
+}
