@@ -40,11 +40,15 @@ pub fn text(word: Str) -> Text {
 }
 
 pub fn name(word: Str) -> Text {
-  if not word.bytes.all(byte => byte.is_letter() or byte.is_digit() or byte is '-' | '_' | '.') {
+  if word.is_empty() or not word.bytes.all(is_name_byte) {
     fail expected("a name of letters, digits, dots, dashes and underscores", word)
   }
 
   word
+}
+
+fn is_name_byte(byte: u8) -> Bool {
+  byte.is_letter() or byte.is_digit() or byte is '-' | '_' | '.'
 }
 
 pub fn duration(word: Str) -> Duration {

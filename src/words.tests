@@ -18,5 +18,5 @@ test "a value that's malformed or out of range is refused" {
   expect positive_size("0K") fails Mistake { .. }
   expect percentage(each("5", "%", "-1%", "101%", "NaN%", "inf%")) fails Mistake { .. }
   expect text(each("bare", "null", `"\q"`)) fails Mistake { .. }
-  expect name(each("a/b", `"a"`)) fails Mistake { .. }
+  expect name(each("", "a/b", `"a"`)) fails Mistake { .. }
 }

@@ -1,0 +1,71 @@
+import ./network { Weather }
+
+const header = "relays a b\nsession s on b\nchannel s/c keys window 1K\n"
+const up = StreamId { session: 0, channel: 0, sender: :client }
+const down = StreamId { ..up, sender: :host }
+
+fn events(lines: Str) -> List<(Duration, Action)> {
+  parse(header + lines).events.map(event => (event.at, event.action))
+}
+
+fn complaint(lines: Str) -> Text {
+  _ = parse(header + lines) catch e { return "{e.line}: {e.message}" }
+  "none"
+}
+
+test "declarations are read" {
+  channel = ChannelPlan { name: "c", terms: Terms { kind: :keys, window: 1024 } }
+  expect parse(header + "\n# a comment\nnetwork loss 50% rate 9 jitter 1s repeat 25% delay 2ms")
+    == Script {
+      weather: Weather { delay: 2ms, jitter: 1s, loss: 0.5, repeat: 0.25 },
+      rate: 9,
+      relays: ["a", "b"],
+      sessions: [SessionPlan { name: "s", relay: 1, channels: [channel] }],
+    }
+}
+
+test "events are ordered by time, and then by line" {
+  expect events("at 2s send s/c down 5\nat 2s close s/c down\nat 1s crash b for 5s") == [
+    (1s, :begin(:crashed(1))),
+    (2s, :send(down, :filler(5))),
+    (2s, :close(down)),
+    (6s, :end(:crashed(1))),
+  ]
+  expect events("at 0s stall s/c up\nat 0s isolate a")
+    == [(0s, :begin(:stalled(up))), (0s, :begin(:isolated(0)))]
+}
+
+test "typing sends one character at a time" {
+  expect events(`at 1s type s/c up "é\n" every 80ms`)
+    == [(1s, :send(up, :text("é"))), (1080ms, :send(up, :text("\n")))]
+}
+
+test "a mistake is reported with its line" {
+  expect complaint("relays a") == "4: the relay `a` is already declared"
+  expect complaint("session s on a") == "4: the session `s` is already declared"
+  expect complaint("channel s/c bulk window 1") == "4: the channel `s/c` is already declared"
+  expect complaint("session t on z") == "4: no relay `z` is declared above"
+  expect complaint("at 0s close t/c up") == "4: no session `t` is declared above"
+  expect complaint("at 0s close s/d up") == "4: no channel `s/d` is declared above"
+  expect complaint("at 0s close s/c left") == "4: expected up or down, but found `left`"
+  expect complaint("channel s/d bulk window 0") == "4: expected a size of at least 1, but found `0`"
+  expect complaint("at 0s crash a until 1s") == "4: expected `at TIME crash RELAY [for TIME]`"
+  expect complaint("network delay").starts_with("4: expected `network [delay TIME]")
+  expect complaint("at 0s send s/c up 60000000G\nat 0s send s/c down 60000000G")
+    == "5: the script sends too many bytes to count"
+}
+
+test "nothing may follow a close in the same direction" {
+  expect complaint("at 2s send s/c up 1\nat 1s close s/c up")
+    == "4: line 5 has closed s/c up by then"
+  expect complaint("at 1s close s/c up\nat 1s close s/c up")
+    == "5: line 4 has closed s/c up by then"
+  expect complaint("at 1s close s/c up\nat 2s send s/c down 1") == "none"
+}
+
+test "a damaged script is read or refused, and never panics" (position: u16, stray: Char) {
+  var chars =
+    (header + `at 1s type s/c up "a\"" every 5ms` + "\nat 2s stall s/c up for 1s").char_list()
+  chars[Int(position) % chars.size] = stray
+  _ = parse(chars.map(each => "{each}").join("")) catch _ { return }
+}
