@@ -1,0 +1,103 @@
+// Compares what was sent on one stream with what was received. It watches the applications and the
+// wire from outside, and shares no logic with the nodes that it judges.
+import ./protocol { Route }
+import ./receiver { Delivery }
+import ./stream { Segment }
+
+pub table Fault | text: Str {
+  wrong_bytes   | "the bytes received aren't those sent"
+  wrong_notice  | "a closing notice came early, twice or without a close"
+  over_limit    | "the sender was allowed more than the window"
+  bulk_first    | "bulk was sent before waiting keystrokes"
+}
+
+pub type Tally {
+  pub readonly window: Size,
+  // The script has sent this much, though some may not be written yet.
+  pub readonly sent: Size = 0,
+  pub readonly received: Size = 0,
+  pub readonly resent: Int = 0,
+  pub readonly peak_unread: Int = 0,  // The most bytes that were ever transmitted and not read.
+  pub readonly is_closed: Bool = false,
+  pub readonly notice_at: Duration? = none,
+  pub readonly fault: Fault? = none,  // The first that was seen.
+  unread: Deque<u8> = Deque(),
+  transmitted: Int = 0,  // The furthest offset that has been on the wire.
+  latest_route: Route? = none,
+  transmitted_on_route: Int = 0,
+  all_written: ProofOnly<List<u8>> = proof_only([]),
+  all_read: ProofOnly<List<u8>> = proof_only([]),
+}
+  // Unless a fault is reported, what was read is exactly the start of what was written.
+  claim if @fault is none {
+    @all_read.size == @received
+      and @all_written.size == @received + @unread.size
+      and (every i in 0..@received { @all_read[i] == @all_written[i] })
+      and (every i in 0..@unread.size { @unread[i] == @all_written[@received + i] })
+  }
+
+pub fn Tally.new(window: Size) -> Tally { Tally { window } }
+
+pub fn Tally.note_send(edit self, size: Size) { @sent += size }
+
+pub fn Tally.note_close(edit self) { @is_closed = true }
+
+// Records the bytes that the application hands to its endpoint.
+pub fn Tally.note_write(edit self, bytes: [u8]) {
+  for byte in bytes { @unread.push_back(byte) }
+  @all_written = proof_only(@all_written + bytes)
+}
+
+pub fn Tally.note_delivery(edit self, now: Duration, delivery: Delivery) {
+  for byte in delivery.bytes {
+    if @unread.pop_front() != byte { @fault = @fault else :wrong_bytes }
+  }
+
+  @received += delivery.bytes.size
+  @all_read = proof_only(@all_read + delivery.bytes)
+  if delivery.closes {
+    if not @is_closed or @received != @sent or @notice_at is not none { @report(:wrong_notice) }
+    @notice_at = now
+  }
+}
+
+// Checks the offset up to which the sender believes that it may send.
+pub fn Tally.note_limit(edit self, limit: Int) {
+  if limit > @received + @window { @report(:over_limit) }
+}
+
+pub fn Tally.note_segment(edit self, route: Route, segment: Segment) {
+  @note_limit(segment.end())
+  @resent += max(min(segment.end(), @transmitted) - segment.start, 0)
+  @transmitted = max(@transmitted, segment.end())
+  @transmitted_on_route = max(@transmitted_on(route), segment.end())
+  @latest_route = route
+  @peak_unread = max(@peak_unread, @transmitted - @received)
+}
+
+// Checks a stream of keystrokes when its endpoint sends bulk. Each that's within the sender's limit
+// must have been acknowledged, or else sent on the same route.
+pub fn Tally.note_bulk(edit self, route: Route, acknowledged: Size, limit: Size) {
+  if max(acknowledged, @transmitted_on(route)) < min(@sent, limit) { @report(:bulk_first) }
+}
+
+fn Tally.transmitted_on(self, route: Route) -> Int {
+  if @latest_route == route { @transmitted_on_route } else { 0 }
+}
+
+fn Tally.report(edit self, fault: Fault) { @fault = @fault else fault }
+
+// How many bytes and closing notices are still to come.
+pub fn Tally.outstanding(self) -> Int {
+  @sent - @received + if @is_closed and @notice_at is none { 1 } else { 0 }
+}
+
+pub fn Tally.is_intact(self) -> Bool {
+  claim if result { @all_read == @all_written and @all_read.size == @sent }
+  claim if result { @is_closed == (@notice_at is not none) }
+
+  @fault is none
+    and @unread.is_empty()
+    and @received == @sent
+    and @is_closed == (@notice_at is not none)
+}
