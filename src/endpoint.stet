@@ -4,6 +4,7 @@ import ./channels { Channels, Terms }
 import ./ledger { Ledger, Side }
 import ./protocol { Leg, Packet, Route, SessionId, Timing, ToEnd, ToRelay, Traffic }
 import ./receiver { Delivery }
+import ./sender { Sender }
 
 const max_segment_bytes = 1200
 
@@ -18,7 +19,7 @@ pub type Endpoint {
   session: SessionId,
   side: Side,
   pub readonly route: Route,
-  pub readonly channels: Channels,
+  channels: Channels,
   receipts_due_at: Duration = 0s,
   join_due_at: Duration,  // This is put off for as long as traffic arrives.
   join_attempts: Int = 0,
@@ -34,6 +35,8 @@ pub fn Endpoint.new(config: Config, leg: Leg, terms: [Terms]) -> Endpoint {
     join_due_at: config.timing.silence(),
   }
 }
+
+pub fn Endpoint.sender(self, channel: Size) -> read Sender { @channels.all[channel].sender }
 
 pub fn Endpoint.write(edit self, channel: Size, bytes: [u8]) {
   @channels.all[channel].sender.write(bytes)

@@ -60,7 +60,7 @@ test "a move doesn't give a blocked sender a fresh window" {
   ledger.up[bulk].note_receipt(Receipt { received: 4, limit: 4 })
   _ = client.answers(1ms, second, :resume(ledger))
   expect client.sent(1ms) == ""
-  expect client.channels.all[bulk].sender.limit == 4
+  expect client.sender(bulk).limit == 4
 }
 
 test "a half-closed channel stays half closed through a move" {

@@ -20,6 +20,8 @@ pub fn Sender.new(window: Size) -> Sender { Sender { limit: window } }
 
 pub fn Sender.written(self) -> Int { @acknowledged + @kept.size }
 
+pub fn Sender.unsent(self) -> Int { @written() - @sent }
+
 pub fn Sender.write(edit self, bytes: [u8]) {
   require @closing is :open
 
