@@ -1,0 +1,203 @@
+// Plays a script, one millisecond at a time. The nodes know only what their packets tell them, and
+// this module alone sees them all.
+import ./conversation { Conversation, first_route }
+import ./endpoint { Config }
+import ./ledger { Ledger, Side }
+import ./network { Network }
+import ./pauses { Cause, Pause, Stopwatch }
+import ./protocol { Packet, RelayId, Route, SessionId, Timing }
+import ./relay { Relay }
+import ./script { Action, Condition, Script, StreamId }
+import ./tally { Tally }
+
+// After the last event, a run is given up if this many timeouts pass with no progress.
+const patience = 1000
+
+pub data Outcome {
+  ended_at: Duration,
+  streams: List<(StreamId, Tally)>,
+  pauses: List<Pause>,  // In the order that they began.
+  packets_sent: Int,
+  packets_lost: Int,
+}
+
+pub fn Outcome.is_success(self) -> Bool {
+  @streams.all(((_, tally)) => tally.is_intact())
+    and @pauses.all(pause => pause.resumed is not none)
+}
+
+// The computer that a relay runs on. Each count is how many of the script's spells are in force.
+data Machine { relay: Relay, crashes: Size = 0, isolations: Size = 0, crashed_at: Duration? = none }
+
+fn Machine.is_reachable(self) -> Bool { @crashes == 0 and @isolations == 0 }
+
+type World {
+  timing: Timing,
+  now: Duration = 0s,
+  network: Network,
+  machines: List<Machine>,
+  conversations: List<Conversation> = [],
+  stopwatches: List<Stopwatch> = [],
+}
+
+pub fn run(script: Script, seed: Int) -> Outcome {
+  var world = World(script, seed)
+  for event in script.events {
+    while world.now < event.at { world.step() }
+    world.apply(event.action)
+  }
+
+  world.finish()
+  world.outcome(script)
+}
+
+// Sessions are already open on their relays when a run starts.
+fn World.new(script: Script, seed: Int) -> World {
+  timing = Timing.for_hop(script.weather.longest_delay())
+  config = Config { timing, rate: script.rate, relay_count: script.relays.size }
+  var world = World {
+    timing,
+    network: Network(script.weather, seed),
+    machines: List.filled_by(script.relays.size, id => Machine { relay: Relay(id, timing) }),
+  }
+
+  for id, plan in script.sessions {
+    world.machines[plan.relay].relay.adopt(0s, id, first_route(plan), Ledger(plan.channels.size))
+    world.conversations.push(Conversation(config, id, plan))
+    world.stopwatches.push(Stopwatch(id, first_route(plan)))
+  }
+
+  world
+}
+
+fn World.apply(edit self, action: Action) {
+  match action {
+    :send(stream, payload) => @conversations[stream.session].send(stream, payload)
+    :close(stream) => @conversations[stream.session].close(stream)
+    :begin(condition) => @count_spell(condition, 1)
+    :end(condition) => @count_spell(condition, -1)
+  }
+}
+
+fn World.count_spell(edit self, condition: Condition, change: Int) {
+  match condition {
+    :stalled(stream) => @conversations[stream.session].stall(stream, change)
+    :isolated(relay) => @machines[relay].isolations += change
+    :crashed(relay) => {
+      edit machine = @machines[relay]
+      machine.crashes += change
+      if change > 0 {
+        machine.relay = Relay(relay, @timing)
+        machine.crashed_at = @now
+      }
+    }
+  }
+}
+
+fn World.step(edit self) {
+  @run_nodes()
+  for id in 0..@stopwatches.size { @observe(id) }
+  @now += 1ms
+}
+
+// Runs on until the work is done and the pauses then under way have ended, or progress stops.
+fn World.finish(edit self) {
+  @step()
+  var least_left = @work_left(), progress_at = @now
+  while least_left > 0 {
+    if @has_lost_patience(progress_at) { return }
+    @step()
+    left = @work_left()
+    if left < least_left {
+      least_left = left
+      progress_at = @now
+    }
+  }
+
+  // New pauses aren't counted from here, or on a bad network there might always be one more.
+  while @stopwatches.any(watch => watch.is_paused()) and not @has_lost_patience(progress_at) {
+    @run_nodes()
+    for id in 0..@stopwatches.size {
+      if @stopwatches[id].is_paused() { @observe(id) }
+    }
+
+    @now += 1ms
+  }
+}
+
+fn World.work_left(self) -> Int {
+  @conversations.sum(conversation => conversation.outstanding())
+}
+
+fn World.has_lost_patience(self, progress_at: Duration) -> Bool {
+  @now - progress_at >= @timing.timeout * patience
+}
+
+fn World.run_nodes(edit self) {
+  var out = List<Packet>()
+  while @network.arrival(@now) is some(packet) { @deliver(packet, edit out) }
+  for edit machine in @machines {
+    if machine.crashes == 0 { machine.relay.tick(@now, edit out) }
+  }
+
+  for edit conversation in @conversations { conversation.tick(@now, edit out) }
+  for packet in take out {
+    if @can_leave(packet) { @network.send(@now, packet) }
+  }
+}
+
+fn World.can_leave(self, packet: Packet) -> Bool {
+  match packet {
+    :to_relay(_, _) => true
+    :to_end(leg, _) => @machines[leg.route.relay].is_reachable()
+  }
+}
+
+fn World.deliver(edit self, packet: Packet, edit out: List<Packet>) {
+  match packet {
+    :to_end(leg, message) => @conversations[leg.session].receive(@now, leg, message, edit out)
+    :to_relay(leg, message) => {
+      edit machine = @machines[leg.route.relay]
+      if machine.is_reachable() { machine.relay.receive(@now, leg, message, edit out) }
+    }
+  }
+}
+
+fn World.observe(edit self, id: SessionId) {
+  @stopwatches[id].observe(@now, @flowing_route(id), @cause(@stopwatches[id].route.relay))
+}
+
+// A session flows while both of its ends follow a route that a reachable relay is serving.
+fn World.flowing_route(self, id: SessionId) -> Route? {
+  route = @conversations[id].end(:client).route
+  machine = @machines[route.relay]
+  is_served = machine.is_reachable() and machine.relay.route_of(id) == route
+  if is_served and @conversations[id].end(:host).route == route { route } else { none }
+}
+
+// Why a session would stop flowing through this relay in this tick.
+fn World.cause(self, relay: RelayId) -> Cause {
+  machine = @machines[relay]
+  if machine.crashed_at == @now { return :crash }
+  if machine.isolations > 0 { :isolation } else { :silence }
+}
+
+fn World.outcome(self, script: Script) -> Outcome {
+  var streams = List<(StreamId, Tally)>()
+  for session, plan in script.sessions {
+    for channel in 0..plan.channels.size {
+      for sender in Side.all {
+        id = StreamId { session, channel, sender }
+        streams.push((id, @conversations[session].tally(id)))
+      }
+    }
+  }
+
+  Outcome {
+    ended_at: @now,
+    streams,
+    pauses: @stopwatches.flat_map(watch => watch.pauses).sorted_by(pause => pause.start),
+    packets_sent: @network.sent,
+    packets_lost: @network.lost,
+  }
+}
