@@ -19,7 +19,11 @@ pub data Channel {
   waiting_since: Duration = 0s,  // When the sender last had no receipt to wait for, or got one.
 }
 
-pub type Channels { pub all: List<Channel>, turns: Int = 0 }
+pub type Channels {
+  pub all: List<Channel>,
+  turns: Int = 0,
+  heard_at: Duration = 0s,  // When receipts last came.
+}
 
 pub fn Channels.new(terms: [Terms]) -> Channels {
   Channels {
@@ -82,6 +86,7 @@ pub fn Channels.receipts(self) -> List<Receipt> { @all.map(channel => channel.re
 pub fn Channels.acknowledge(edit self, now: Duration, receipts: [Receipt]) {
   require receipts.size == @all.size
 
+  @heard_at = now
   for index, receipt in receipts {
     edit channel = @all[index]
     if receipt.received > channel.sender.acknowledged { channel.waiting_since = now }
@@ -89,10 +94,11 @@ pub fn Channels.acknowledge(edit self, now: Duration, receipts: [Receipt]) {
   }
 }
 
-// Rewinds each channel that has waited `timeout` for a receipt. Call it before each round of sends.
+// Rewinds each channel that has waited `timeout`, and then had a receipt that showed no progress.
+// Silence alone isn't enough, since the route may be dead. Call it before each round of sends.
 pub fn Channels.rewind_overdue(edit self, now: Duration, timeout: Duration) {
   for edit channel in @all {
-    if now - channel.waiting_since >= timeout { channel.sender.rewind() }
+    if @heard_at - channel.waiting_since >= timeout { channel.sender.rewind() }
     if not channel.sender.awaits_receipt() { channel.waiting_since = now }
   }
 }

@@ -35,9 +35,17 @@ test "a channel resends once a timeout has passed with no progress" {
   channels.rewind_overdue(1s, 60ms)
   expect channels.flush() == "AA BB"
   channels.acknowledge(1020ms, [Receipt { received: 2, limit: 4 }])
-  channels.acknowledge(1050ms, [Receipt { received: 2, limit: 4 }])
+  channels.acknowledge(1079ms, [Receipt { received: 2, limit: 4 }])
   channels.rewind_overdue(1079ms, 60ms)
   expect channels.flush() == ""
+  channels.acknowledge(1080ms, [Receipt { received: 2, limit: 4 }])
   channels.rewind_overdue(1080ms, 60ms)
   expect channels.flush() == "BB"
+}
+
+test "nothing is resent into silence" {
+  var channels = channels_with([(:bulk, "AA")])
+  expect channels.flush() == "AA"
+  channels.rewind_overdue(1h, 60ms)
+  expect channels.flush() == ""
 }

@@ -1,0 +1,107 @@
+// Words the outcome of a run for the engineer.
+import unicode
+import ./pauses { Pause }
+import ./script { Script }
+import ./simulation { Outcome }
+import ./tally { Tally }
+
+pub fn format(script: Script, outcome: Outcome) -> Text {
+  sections = [
+    pause_table(script, outcome),
+    session_table(script, outcome),
+    stream_table(script, outcome),
+    verdict(outcome),
+  ]
+  sections.filter(section => not section.is_empty()).join("\n")
+}
+
+fn pause_table(script: Script, outcome: Outcome) -> Text {
+  rows = outcome.pauses.map(pause => pause_row(script, pause))
+  headed(["paused at", "session", "cause", "from", "to", "pause"], "rllllr", rows)
+}
+
+fn pause_row(script: Script, pause: Pause) -> List<Text> {
+  [
+    time(pause.start),
+    script.sessions[pause.session].name,
+    pause.cause.name,
+    script.relays[pause.relay],
+    pause.resumed.map(resumed => script.relays[resumed.relay]) else "-",
+    pause.length().map(time) else "unended",
+  ]
+}
+
+fn session_table(script: Script, outcome: Outcome) -> Text {
+  by_session = outcome.pauses.group_by(pause => pause.session)
+  var rows = List<List<Text>>()
+  for id, plan in script.sessions {
+    rows.push([plan.name] + session_cells(by_session.get(id) else []))
+  }
+
+  headed(["session", "pauses", "longest", "total"], "lrrr", rows)
+}
+
+fn session_cells(pauses: [Pause]) -> List<Text> {
+  var longest = 0ms, total = 0ms
+  for pause in pauses {
+    length = pause.length() else return ["{pauses.size}", "unended", "unended"]
+    longest = max(longest, length)
+    total += length
+  }
+
+  ["{pauses.size}", time(longest), time(total)]
+}
+
+// Leaves out the streams on which nothing happened.
+fn stream_table(script: Script, outcome: Outcome) -> Text {
+  var rows = List<List<Text>>()
+  for (id, tally) in outcome.streams {
+    if tally.sent == 0 and not tally.is_closed and tally.is_intact() { continue }
+    counts = [tally.sent, tally.received, tally.resent, tally.peak_unread, tally.window]
+    rows.push(
+      [script.name_of(id)] + counts.map(n => n.with_commas()) + [ending(tally), result(tally)]
+    )
+  }
+
+  titles = ["stream", "sent", "received", "resent", "most unread", "window", "closed at", "result"]
+  headed(titles, "lrrrrrrl", rows)
+}
+
+fn ending(tally: Tally) -> Text {
+  tally.notice_at.map(time) else if tally.is_closed { "never" } else { "open" }
+}
+
+fn result(tally: Tally) -> Text {
+  if tally.fault is some(fault) { return "WRONG: {fault.text}" }
+  if tally.is_intact() { "same" } else { "INCOMPLETE" }
+}
+
+fn verdict(outcome: Outcome) -> Text {
+  packets = "{outcome.packets_lost.with_commas()} of {outcome.packets_sent.with_commas()}"
+  run = "The run took {time(outcome.ended_at)}, and the network lost {packets} packets.\n"
+  if outcome.is_success() {
+    return run + "OK: every stream was received as it was sent.\n"
+  }
+
+  broken = outcome.streams.count(((_, tally)) => not tally.is_intact())
+  stranded = outcome.pauses.count(pause => pause.resumed is none)
+  var problems = List<Text>()
+  if broken > 0 {
+    problems.push("{broken.with_noun("stream", "streams")} wrong or incomplete")
+  }
+
+  if stranded > 0 {
+    problems.push("{stranded.with_noun("session", "sessions")} still paused")
+  }
+
+  run + "FAILED: {problems.join(", ")}.\n"
+}
+
+fn time(duration: Duration) -> Text { "{duration.ms().with_commas()}ms" }
+
+// `sides` has an l or an r to align each column. A table with no rows is left out.
+fn headed(titles: [Str], sides: Str, rows: [List<Text>]) -> Text {
+  if rows.is_empty() { return "" }
+  alignments = sides.bytes.map(side => if side == 'r' { unicode.Align.right } else { :left })
+  unicode.format_table([titles.map(title => "{title}")] + rows, alignments)
+}
