@@ -81,6 +81,8 @@ fn Channels.next_in_turn(self, kind: Kind) -> Size? {
   found
 }
 
+pub fn Channels.sent(self) -> List<Size> { @all.map(channel => channel.sender.sent) }
+
 pub fn Channels.receipts(self) -> List<Receipt> { @all.map(channel => channel.receiver.receipt()) }
 
 pub fn Channels.acknowledge(edit self, now: Duration, receipts: [Receipt]) {

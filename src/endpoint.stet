@@ -19,6 +19,7 @@ pub type Endpoint {
   session: SessionId,
   side: Side,
   pub readonly route: Route,
+  pub readonly is_paused: Bool = false,
   channels: Channels,
   receipts_due_at: Duration = 0s,
   join_due_at: Duration,  // This is put off for as long as traffic arrives.
@@ -62,7 +63,8 @@ pub fn Endpoint.receive(
       if route == @route { @put_off_joining(now) }
       @accept(now, traffic)  // Offsets mean the same on every route, so it's good whatever its own.
     }
-    :resume(_) if route < @route => out.push(@packet(route, :superseded))
+    :pause | :resume(_) if route < @route => out.push(@packet(route, :superseded))
+    :pause => @pause(now, route)
     :resume(ledger) => if route > @route { @resume(now, route, ledger) }
   }
 }
@@ -77,11 +79,19 @@ fn Endpoint.accept(edit self, now: Duration, traffic: Traffic) {
   }
 }
 
+// It takes up the route too, or a `resume` that this pause has overtaken would undo it.
+fn Endpoint.pause(edit self, now: Duration, route: Route) {
+  @route = route
+  @is_paused = true
+  @receipts_due_at = now
+}
+
 fn Endpoint.resume(edit self, now: Duration, route: Route, ledger: Ledger) {
   // Whatever the old route may have swallowed is waiting to be sent again.
   claim every channel in @channels.all { channel.sender.next == channel.sender.acknowledged }
 
   @route = route
+  @is_paused = false
   @receipts_due_at = now
   @put_off_joining(now)
   for index, state in ledger.sent_by(@side.other()) {
@@ -95,14 +105,17 @@ fn Endpoint.resume(edit self, now: Duration, route: Route, ledger: Ledger) {
 pub fn Endpoint.tick(edit self, now: Duration, edit out: List<Packet>) {
   if now >= @receipts_due_at {
     out.push(@packet(@route, :traffic(:receipts(@channels.receipts()))))
+    if @is_paused { out.push(@packet(@route, :paused(@channels.sent()))) }
     @receipts_due_at = now + @config.timing.heartbeat()
   }
 
   // Only the client looks for a relay, so that the two ends don't pull different ways.
   if @side is :client and now >= @join_due_at { @ask_to_join(now, edit out) }
 
-  @channels.rewind_overdue(now, @config.timing.timeout)
-  @send_chunks(edit out)
+  if not @is_paused {
+    @channels.rewind_overdue(now, @config.timing.timeout)
+    @send_chunks(edit out)
+  }
 }
 
 fn Endpoint.send_chunks(edit self, edit out: List<Packet>) {

@@ -100,3 +100,28 @@ test "a host leaves the search to its client" {
   var host = new_end(:host)
   expect host.joins(1h) == []
 }
+
+test "a paused end says where it stopped, and then sends its waiting keystrokes first" {
+  var client = new_end()
+  client.write(bulk, "A")
+  expect client.sent(0ms) == "A>0"
+  _ = client.answers(1ms, first, :pause)
+  client.write(bulk, "BB")
+  client.write(keys, "ls")
+  expect client.ticked(1ms).has(client.packet(first, :paused([1, 0])))
+  expect client.sent(2ms) == ""
+  var ledger = Ledger(2)
+  ledger.up[bulk].note_receipt(Receipt { received: 1, limit: 4 })
+  _ = client.answers(3ms, second, :resume(ledger))
+  expect client.sent(3ms) == "ls>1 BB>1"
+}
+
+test "a pause and a resume have the same effect in either order" {
+  var client = new_end()
+  _ = client.answers(0ms, second, :pause)
+  _ = client.answers(0ms, second, :resume(Ledger(2)))
+  expect client.is_paused
+  _ = client.answers(0ms, second.then(2), :resume(Ledger(2)))
+  expect client.answers(0ms, second, :pause) == [client.packet(second, :superseded)]
+  expect not client.is_paused
+}

@@ -26,10 +26,12 @@ pub type Traffic =
 pub type ToRelay =
   | traffic(Traffic)
   | join(channel_count: Size)  // The client has lost its relay, and asks for this new route.
+  | paused(sent: List<Size>)   // The end has stopped, at these offsets in its channels.
   | superseded                 // The end is following a later route.
 
 pub type ToEnd =
   | traffic(Traffic)
+  | pause           // Send no more chunks until there's a later route.
   | resume(Ledger)  // Follow this route, from what the ledger says.
 
 pub type Packet = to_relay(Leg, ToRelay) | to_end(Leg, ToEnd)

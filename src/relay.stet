@@ -25,6 +25,15 @@ pub fn Relay.adopt(edit self, now: Duration, id: SessionId, route: Route, ledger
   }
 }
 
+// Has the ends of a session carry on with this relay, by a route that's later than `after`.
+fn Relay.resume_here(edit self, now: Duration, id: SessionId, after: Route) {
+  @session(id).reroute(now, after.then(@id))
+}
+
+fn Relay.session(self, id: SessionId) -> edit Session {
+  @sessions.get(id) else panic("the session's route was just checked")
+}
+
 fn Session.reroute(edit self, now: Duration, route: Route) {
   @route = route
   @resume_due_at = [now, now]
@@ -37,13 +46,15 @@ pub fn Relay.receive(edit self, now: Duration, leg: Leg, message: ToRelay, edit 
   match message {
     :join(channel_count) => @adopt(now, leg.session, leg.route, Ledger(channel_count))
     :traffic(traffic) => @forward(now, leg, traffic, edit out)
+    :paused(_) => @resume_here(now, leg.session, leg.route)
     :superseded => _ = @sessions.swap_remove(leg.session)
   }
 }
 
 fn Relay.forward(edit self, now: Duration, leg: Leg, traffic: Traffic, edit out: List<Packet>) {
-  edit session = @sessions.get(leg.session) else panic("the route was just checked")
-  session.resume_due_at[Int(leg.side)] = now + @timing.timeout
+  resume_due_at = now + @timing.timeout
+  edit session = @session(leg.session)
+  session.resume_due_at[Int(leg.side)] = resume_due_at
   match traffic {
     :chunk(chunk) => session.ledger.sent_by(leg.side)[chunk.channel].note_segment(chunk.segment)
     :receipts(receipts) => for channel, receipt in receipts {

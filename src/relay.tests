@@ -71,3 +71,9 @@ test "a session is dropped when an end has left its current route" {
   _ = relay.answers(0s, leg(:host), :superseded)
   expect relay.session_count() == 0
 }
+
+test "an end that was paused before the relay restarted is resumed" {
+  var relay = relay_with(1)
+  _ = relay.answers(0s, leg(:host), :paused([0]))
+  expect relay.ticked(0s) == resumes(here.then(0), Ledger(1))
+}
