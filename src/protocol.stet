@@ -34,7 +34,20 @@ pub type ToEnd =
   | pause           // Send no more chunks until there's a later route.
   | resume(Ledger)  // Follow this route, from what the ledger says.
 
-pub type Packet = to_relay(Leg, ToRelay) | to_end(Leg, ToEnd)
+// A session that one relay hands to another, and the route that it's to have there.
+pub data Offer { session: SessionId, route: Route, ledger: Ledger, recent_bytes: Int }
+
+pub type ToPeer =
+  | poll                       // A draining relay asks who can take sessions.
+  | load(session_count: Size)  // The answer, from a relay that can.
+  | offer(Offer)
+  | accepted(SessionId, Route)
+  | refused(SessionId, Route)
+
+pub type Packet =
+  | to_relay(Leg, ToRelay)
+  | to_end(Leg, ToEnd)
+  | to_peer(from: RelayId, to: RelayId, ToPeer)
 
 // Every timer is derived from one timeout, which outlasts a round trip between the two ends.
 pub data Timing { timeout: Duration }
@@ -46,6 +59,9 @@ pub fn Timing.for_hop(longest_delay: Duration) -> Timing {
 
 // How often a message that may be lost is repeated.
 pub fn Timing.heartbeat(self) -> Duration { @timeout / 2 }
+
+// How long a relay waits for a peer's answer, and then relies on it.
+pub fn Timing.peer_timeout(self) -> Duration { @timeout * 2 }
 
 // How long a client hears nothing from its host before it looks for another relay.
 pub fn Timing.silence(self) -> Duration { @timeout * 4 }

@@ -1,24 +1,46 @@
 // The rules that a relay follows. It's given the time and its packets, and adds those that it sends
 // to `out`. It keeps nothing through a crash.
+part drain
+
 import ./ledger { Ledger, Side }
-import ./protocol { Leg, Packet, RelayId, Route, SessionId, Timing, ToRelay, Traffic }
+import ./protocol {
+  Leg, Offer, Packet, RelayId, Route, SessionId, Timing, ToPeer, ToRelay, Traffic,
+}
+
+// How quickly a session's past traffic stops counting against its being quiet.
+const half_life = 500ms
 
 data Session {
   route: Route,
   ledger: Ledger,
+  recent_bytes: Int = 0,         // The bytes that it has carried, halved at each half life.
   resume_due_at: [Duration; 2],  // For each side. It's put off for as long as that side is heard.
 }
 
-pub type Relay { id: RelayId, timing: Timing, sessions: Map<SessionId, Session> = Map() }
+pub type Relay {
+  id: RelayId,
+  relay_count: Size,
+  timing: Timing,
+  pub is_draining: Bool = false,  // The engineer sets this.
+  sessions: Map<SessionId, Session> = Map(),
+  halving_due_at: Duration = 0s,
+  peers: Map<RelayId, Peer> = Map(),
+  poll_due_at: Duration = 0s,
+  move: Move? = none,
+}
 
-pub fn Relay.new(id: RelayId, timing: Timing) -> Relay { Relay { id, timing } }
+pub fn Relay.new(id: RelayId, relay_count: Size, timing: Timing) -> Relay {
+  Relay { id, relay_count, timing }
+}
 
 pub fn Relay.session_count(self) -> Size { @sessions.size }
 
 pub fn Relay.route_of(self, id: SessionId) -> Route? { @sessions.get(id)?.route }
 
-// Starts to carry a session, unless it already does so on this route or a later one.
+// Starts to carry a session, unless it already does so on this route or a later one, or it's
+// draining.
 pub fn Relay.adopt(edit self, now: Duration, id: SessionId, route: Route, ledger: Ledger) {
+  if @is_draining { return }
   match edit @sessions.get(id) {
     some(session) => if route > session.route { session.reroute(now, route) }
     none => @sessions[id] = Session { route, ledger, resume_due_at: [now, now] }
@@ -46,7 +68,7 @@ pub fn Relay.receive(edit self, now: Duration, leg: Leg, message: ToRelay, edit 
   match message {
     :join(channel_count) => @adopt(now, leg.session, leg.route, Ledger(channel_count))
     :traffic(traffic) => @forward(now, leg, traffic, edit out)
-    :paused(_) => @resume_here(now, leg.session, leg.route)
+    :paused(sent) => @note_paused(now, leg, sent)
     :superseded => _ = @sessions.swap_remove(leg.session)
   }
 }
@@ -56,7 +78,10 @@ fn Relay.forward(edit self, now: Duration, leg: Leg, traffic: Traffic, edit out:
   edit session = @session(leg.session)
   session.resume_due_at[Int(leg.side)] = resume_due_at
   match traffic {
-    :chunk(chunk) => session.ledger.sent_by(leg.side)[chunk.channel].note_segment(chunk.segment)
+    :chunk(chunk) => {
+      session.ledger.sent_by(leg.side)[chunk.channel].note_segment(chunk.segment)
+      session.recent_bytes += chunk.segment.bytes.size
+    }
     :receipts(receipts) => for channel, receipt in receipts {
       session.ledger.sent_by(leg.side.other())[channel].note_receipt(receipt)
     }
@@ -66,7 +91,17 @@ fn Relay.forward(edit self, now: Duration, leg: Leg, traffic: Traffic, edit out:
 }
 
 pub fn Relay.tick(edit self, now: Duration, edit out: List<Packet>) {
-  // A silent end has either missed its `resume`, or moved on, and then it answers `superseded`.
+  if now >= @halving_due_at {
+    for _, edit session in @sessions { session.recent_bytes /= 2 }
+    @halving_due_at = now + half_life
+  }
+
+  @drain(now, edit out)
+  @remind_silent_ends(now, edit out)
+}
+
+// A silent end has either missed its `resume`, or moved on, and then it answers `superseded`.
+fn Relay.remind_silent_ends(edit self, now: Duration, edit out: List<Packet>) {
   for id, edit session in @sessions {
     for side in Side.all {
       if now < session.resume_due_at[Int(side)] { continue }

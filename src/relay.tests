@@ -5,7 +5,7 @@ const here = Route { epoch: 1, relay: 0 }
 
 // Relay 0, with sessions of one channel each.
 fn relay_with(session_count: Size) -> Relay {
-  var relay = Relay(0, Timing { timeout: 60ms })
+  var relay = Relay(0, 3, Timing { timeout: 60ms })
   for id in 0..session_count { relay.adopt(0s, id, here, Ledger(1)) }
   relay
 }
@@ -76,4 +76,105 @@ test "an end that was paused before the relay restarted is resumed" {
   var relay = relay_with(1)
   _ = relay.answers(0s, leg(:host), :paused([0]))
   expect relay.ticked(0s) == resumes(here.then(0), Ledger(1))
+}
+
+fn Relay.told(edit self, now: Duration, from: RelayId, message: ToPeer) -> List<Packet> {
+  var out = List<Packet>()
+  @receive_from_peer(now, from, message, edit out)
+  out
+}
+
+fn Relay.offers(edit self, now: Duration) -> List<Offer> {
+  @ticked(now)
+    .filter_map(packet => if packet is :to_peer(_, _, :offer(offer)) { offer } else { none })
+}
+
+fn Relay.carry(edit self, now: Duration, session: SessionId, text: Str) {
+  _ = @answers(now, leg(:client, session: session), :traffic(chunk(text)))
+}
+
+// Has relay 1 answer a poll, so that a move starts at `now`.
+fn Relay.start_draining(edit self, now: Duration) {
+  @is_draining = true
+  _ = @told(now, 1, :load(0))
+  _ = @ticked(now)
+}
+
+test "nothing is paused until a peer answers, and then the least loaded is chosen" {
+  var relay = relay_with(1)
+  _ = relay.ticked(0ms)
+  relay.is_draining = true
+  expect relay.ticked(1ms) == [:to_peer(0, 1, :poll), :to_peer(0, 2, :poll)]
+  _ = relay.told(21ms, 1, :load(5))
+  _ = relay.told(21ms, 2, :load(4))
+  expect relay.ticked(21ms) == [:to_end(leg(:client), :pause), :to_end(leg(:host), :pause)]
+  expect relay.move?.peer == 2
+}
+
+test "the session with the least recent traffic moves first" {
+  var relay = relay_with(3)
+  relay.carry(0s, 1, "busy, but long ago")
+  for half_lives in 0..4 { _ = relay.ticked(half_life * half_lives) }
+  relay.carry(2s, 0, "busy now")
+  relay.carry(2s, 2, "less")
+  var order = List<SessionId>()
+  for _ in 0..3 {
+    relay.start_draining(2s)
+    id = relay.move?.session else panic("a move has started")
+    order.push(id)
+    _ = relay.told(2s, 1, :accepted(id, here.then(1)))
+  }
+
+  expect order == [1, 2, 0] and relay.session_count() == 0
+}
+
+test "a session is offered once all that its ends sent has been received" {
+  var relay = relay_with(1), ledger = Ledger(1)
+  relay.start_draining(0ms)
+  _ = relay.answers(1ms, leg(:client), :paused([2]))
+  _ = relay.answers(1ms, leg(:host), :paused([0]))
+  expect relay.offers(1ms) == []
+  ledger.up[0].receipt = Receipt { received: 2, limit: 6 }
+  _ = relay.answers(2ms, leg(:host), :traffic(:receipts([ledger.up[0].receipt])))
+  expect relay.offers(2ms) == [Offer { session: 0, route: here.then(1), ledger, recent_bytes: 0 }]
+}
+
+test "a session that doesn't settle is offered anyway, and is taken back if nobody answers" {
+  var relay = relay_with(1)
+  relay.start_draining(0ms)
+  expect [59ms, 60ms, 89ms, 90ms].map(now => relay.offers(now).size) == [0, 1, 0, 1]
+  expect relay.ticked(180ms).has(resumes(here.then(1).then(0), Ledger(1))[0])
+  expect relay.move is none
+}
+
+test "a refused session is taken back at once" {
+  var relay = relay_with(1)
+  relay.start_draining(0ms)
+  _ = relay.ticked(60ms)
+  _ = relay.told(61ms, 1, :refused(0, here.then(1)))
+  _ = relay.told(62ms, 1, :accepted(0, here.then(1)))
+  expect relay.route_of(0) == here.then(1).then(0)
+}
+
+test "a peer resumes a session from the ledger that it's offered, even over a stale one" {
+  var relay = relay_with(each(0, 1)), ledger = Ledger(1)
+  ledger.down[0].end = 7
+  route = here.then(0)
+  offer = Offer { session: 0, route, ledger, recent_bytes: 0 }
+  for _ in 0..2 {
+    expect relay.told(0s, 2, :offer(offer)) == [:to_peer(0, 2, :accepted(0, route))]
+  }
+
+  expect relay.ticked(0s) == resumes(route, ledger)
+}
+
+test "a draining relay takes nothing on" {
+  var relay = relay_with(0)
+  expect relay.told(0s, 2, :poll) == [:to_peer(0, 2, :load(0))]
+  relay.is_draining = true
+  offer = Offer { session: 0, route: here, ledger: Ledger(1), recent_bytes: 0 }
+  expect relay.told(0s, 2, :poll) == []
+  expect relay.told(0s, 2, :offer(offer)) == [:to_peer(0, 2, :refused(0, here))]
+  _ = relay.answers(0s, leg(:client), :join(1))
+  expect relay.session_count() == 0
 }

@@ -58,7 +58,9 @@ fn World.new(script: Script, seed: Int) -> World {
   var world = World {
     timing,
     network: Network(script.weather, seed),
-    machines: List.filled_by(script.relays.size, id => Machine { relay: Relay(id, timing) }),
+    machines: List.filled_by(script.relays.size, id => Machine {
+      relay: Relay(id, script.relays.size, timing),
+    }),
   }
 
   for id, plan in script.sessions {
@@ -84,10 +86,11 @@ fn World.count_spell(edit self, condition: Condition, change: Int) {
     :stalled(stream) => @conversations[stream.session].stall(stream, change)
     :isolated(relay) => @machines[relay].isolations += change
     :crashed(relay) => {
+      rebooted = Relay(relay, @machines.size, @timing)
       edit machine = @machines[relay]
       machine.crashes += change
       if change > 0 {
-        machine.relay = Relay(relay, @timing)
+        machine.relay = rebooted
         machine.crashed_at = @now
       }
     }
@@ -150,6 +153,7 @@ fn World.can_leave(self, packet: Packet) -> Bool {
   match packet {
     :to_relay(_, _) => true
     :to_end(leg, _) => @machines[leg.route.relay].is_reachable()
+    :to_peer(from, _, _) => @machines[from].is_reachable()
   }
 }
 
@@ -159,6 +163,12 @@ fn World.deliver(edit self, packet: Packet, edit out: List<Packet>) {
     :to_relay(leg, message) => {
       edit machine = @machines[leg.route.relay]
       if machine.is_reachable() { machine.relay.receive(@now, leg, message, edit out) }
+    }
+    :to_peer(from, to, message) => {
+      edit machine = @machines[to]
+      if machine.is_reachable() {
+        machine.relay.receive_from_peer(@now, from, message, edit out)
+      }
     }
   }
 }

@@ -1,0 +1,158 @@
+// How a draining relay hands its sessions to its peers, one at a time:
+// 1. It polls its peers, and pauses nothing until one answers.
+// 2. It pauses its quietest session, and goes on forwarding until what's in flight has arrived.
+// 3. It offers the session's ledger to the least loaded peer, which tells the ends to resume there.
+// 4. It drops the session if the peer accepts, and otherwise resumes it here.
+part of relay
+
+// A relay that has said that it can take sessions.
+data Peer { load: Int, heard_at: Duration }
+
+data Move {
+  session: SessionId,
+  leaving: Route,
+  peer: RelayId,
+  stage: Stage = :settling,
+  deadline: Duration,                           // When the stage is given up.
+  repeat_at: Duration,                          // When the stage's message is next sent.
+  stopped_at: [List<Size>?; 2] = [none, none],  // What each side has sent, once it has paused.
+}
+
+type Stage = settling | offering
+
+fn Move.destination(self) -> Route { @leaving.then(@peer) }
+
+// Whether both ends have paused, and all that they sent has been received.
+fn Move.has_settled(self, ledger: Ledger) -> Bool {
+  for side in Side.all {
+    offsets = @stopped_at[Int(side)] else return false
+    for channel, offset in offsets {
+      if ledger.sent_by(side)[channel].receipt.received < offset { return false }
+    }
+  }
+
+  true
+}
+
+fn Relay.drain(edit self, now: Duration, edit out: List<Packet>) {
+  // A move is over once its session has gone or has another route, however that came about.
+  if @move is some(move) and @route_of(move.session) != move.leaving { @move = none }
+
+  if @is_draining and not @sessions.is_empty() {
+    @poll_peers(now, edit out)
+    if @move is none { @move = @plan_move(now) }
+  }
+
+  if @move.take() is some(move) { @move = @advance(now, move, edit out) }
+}
+
+fn Relay.poll_peers(edit self, now: Duration, edit out: List<Packet>) {
+  if now < @poll_due_at { return }
+  @poll_due_at = now + @timing.heartbeat()
+  for peer in 0..@relay_count {
+    if peer != @id { out.push(:to_peer(@id, peer, :poll)) }
+  }
+}
+
+fn Relay.plan_move(self, now: Duration) -> Move? {
+  // No session here is quieter than the one that moves.
+  claim if result is some(move) {
+    @sessions.get(move.session) is some(chosen)
+      and every _, other in @sessions { chosen.recent_bytes <= other.recent_bytes }
+  }
+
+  peer = try @least_loaded_peer(now)
+  session = try @sessions.keys().min_by(id => @session(id).recent_bytes)
+  leaving = @session(session).route
+  Move { session, leaving, peer, deadline: now + @timing.timeout, repeat_at: now }
+}
+
+fn Relay.least_loaded_peer(self, now: Duration) -> RelayId? {
+  live = @peers.entry_list().filter(peer => now - peer.value.heard_at < @timing.peer_timeout())
+  live.min_by(peer => (peer.value.load, peer.key))?.key
+}
+
+// Returns the move, unless it has been given up.
+fn Relay.advance(edit self, now: Duration, take move: Move, edit out: List<Packet>) -> Move? {
+  // A session that hasn't settled in time has lost packets, which its ends resend on resuming.
+  if move.stage is :settling
+      and (now >= move.deadline or move.has_settled(@session(move.session).ledger)) {
+    move.stage = :offering
+    move.deadline = now + @timing.peer_timeout()
+    move.repeat_at = now
+  }
+
+  if now >= move.deadline {
+    @give_up(now, move)
+    return none
+  }
+
+  if now >= move.repeat_at {
+    @announce(move, edit out)
+    move.repeat_at = now + @timing.heartbeat()
+  }
+
+  move
+}
+
+fn Relay.announce(self, move: Move, edit out: List<Packet>) {
+  match move.stage {
+    :settling => for side in Side.all {
+      out.push(:to_end(Leg { session: move.session, side, route: move.leaving }, :pause))
+    }
+    :offering => {
+      Session { ledger, recent_bytes, .. } = @session(move.session)
+      offer = Offer { session: move.session, route: move.destination(), ledger, recent_bytes }
+      out.push(:to_peer(@id, move.peer, :offer(offer)))
+    }
+  }
+}
+
+// The peer may have accepted unheard, so the route back here has to be later than the one offered.
+fn Relay.give_up(edit self, now: Duration, move: Move) {
+  _ = @peers.swap_remove(move.peer)
+  @resume_here(now, move.session, move.destination())
+}
+
+fn Relay.note_paused(edit self, now: Duration, leg: Leg, sent: [Size]) {
+  if edit @move is some(move) and move.session == leg.session and move.leaving == leg.route {
+    move.stopped_at[Int(leg.side)] = copy sent
+  } else {
+    @resume_here(now, leg.session, leg.route)  // A crash has wiped out the move that paused it.
+  }
+}
+
+pub fn Relay.receive_from_peer(
+  edit self,
+  now: Duration,
+  from: RelayId,
+  message: ToPeer,
+  edit out: List<Packet>,
+) {
+  match message {
+    :poll => if not @is_draining { out.push(:to_peer(@id, from, :load(@sessions.size))) }
+    :load(load) => @peers[from] = Peer { load, heard_at: now }
+    :offer(offer) => out.push(:to_peer(@id, from, @consider(now, offer)))
+    :accepted(id, route) => if @route_of(id) is some(held) and held < route {
+      _ = @sessions.swap_remove(id)
+      if edit @peers.get(from) is some(peer) { peer.load += 1 }
+    }
+    :refused(id, route) => {
+      move = @move else return
+      if move.session == id and move.destination() == route and @route_of(id) == move.leaving {
+        @give_up(now, move)
+      }
+    }
+  }
+}
+
+fn Relay.consider(edit self, now: Duration, offer: Offer) -> ToPeer {
+  Offer { session: id, route, ledger, recent_bytes } = offer
+  is_repeat = @route_of(id) is some(held) and held >= route
+  if not is_repeat {
+    if @is_draining { return :refused(id, route) }
+    @sessions[id] = Session { route, ledger, recent_bytes, resume_due_at: [now, now] }
+  }
+
+  :accepted(id, route)
+}
