@@ -68,6 +68,21 @@ test "a run that loses bytes says so, and exits with 1" with scenarios {
   })
 }
 
+test "a report says how each drain ended" with scenarios {
+  with_tool(() => {
+    drains = "at 0ms drain b for 5ms\nat 10ms drain a\nat 500ms drain b\nat 1s crash b for 0ms"
+    expect run_command("", input: crash + drains).stdout.lines()[..3] == [
+      "b began to drain at 0ms, and was back in service at 5ms, before it was empty.",
+      "a began to drain at 10ms, and was down at 50ms.",
+      "b began to drain at 500ms, and was down at 1,000ms.",
+    ]
+    stuck = run_command("", input: crash + "at 1s drain b")
+    expect stuck.exit_code == 1
+    expect stuck.stdout.starts_with("b began to drain at 1,000ms, and never emptied.\n")
+    expect stuck.stdout.ends_with("FAILED: 1 relay not drained.\n")
+  })
+}
+
 test "a seed repeats a run, and another seed changes it" with scenarios {
   with_tool(() => {
     lossy = crash + "network loss 20%"

@@ -16,6 +16,7 @@ table Command | form: Str {
   typing      | `at TIME type SESSION/CHANNEL up|down "TEXT" every TIME`
   close       | "at TIME close SESSION/CHANNEL up|down"
   stall       | "at TIME stall SESSION/CHANNEL up|down [for TIME]"
+  drain       | "at TIME drain RELAY [for TIME]"
   crash       | "at TIME crash RELAY [for TIME]"
   isolate     | "at TIME isolate RELAY [for TIME]"
 }
@@ -122,6 +123,10 @@ fn Parser.read_event(edit self, at: Duration, verb: Str, rest: [Str]) {
       [path, direction, ..] = rest else fail Command.stall.misused()
       @add_spell(at, :stalled(@stream(path, direction)), rest[2..], :stall)
     }
+    "drain" => {
+      [relay, ..] = rest else fail Command.drain.misused()
+      @add_spell(at, :draining(@relay(relay)), rest[1..], :drain)
+    }
     "crash" => {
       [relay, ..] = rest else fail Command.crash.misused()
       @add_spell(at, :crashed(@relay(relay)), rest[1..], :crash)
@@ -130,7 +135,7 @@ fn Parser.read_event(edit self, at: Duration, verb: Str, rest: [Str]) {
       [relay, ..] = rest else fail Command.isolate.misused()
       @add_spell(at, :isolated(@relay(relay)), rest[1..], :isolate)
     }
-    else => fail expected("send, type, close, stall, crash or isolate", verb)
+    else => fail expected("send, type, close, stall, drain, crash or isolate", verb)
   }
 }
 

@@ -31,6 +31,7 @@ test "events are ordered by time, and then by line" {
     (2s, :close(down)),
     (6s, :end(:crashed(1))),
   ]
+  expect events("at 1s drain a for 1s") == [(1s, :begin(:draining(0))), (2s, :end(:draining(0)))]
   expect events("at 0s stall s/c up\nat 0s isolate a")
     == [(0s, :begin(:stalled(up))), (0s, :begin(:isolated(0)))]
 }

@@ -2,6 +2,7 @@
 import ./protocol { RelayId, Route, SessionId }
 
 pub type Cause =
+  | drain
   | crash
   | isolation
   | silence  // So many heartbeats were lost that the client gave up on a working relay.

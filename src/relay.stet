@@ -18,7 +18,7 @@ data Session {
 }
 
 pub type Relay {
-  id: RelayId,
+  pub readonly id: RelayId,
   relay_count: Size,
   timing: Timing,
   pub is_draining: Bool = false,  // The engineer sets this.
@@ -32,6 +32,13 @@ pub type Relay {
 pub fn Relay.new(id: RelayId, relay_count: Size, timing: Timing) -> Relay {
   Relay { id, relay_count, timing }
 }
+
+// What's left after a crash: just the relay's settings.
+pub fn Relay.restarted(self) -> Relay {
+  Relay { id: @id, relay_count: @relay_count, timing: @timing, is_draining: @is_draining }
+}
+
+pub fn Relay.is_moving_a_session(self) -> Bool { @move is not none }
 
 pub fn Relay.session_count(self) -> Size { @sessions.size }
 

@@ -1,5 +1,6 @@
 // Words the outcome of a run for the engineer.
 import unicode
+import ./machine { DrainEnd }
 import ./pauses { Pause }
 import ./script { Script }
 import ./simulation { Outcome }
@@ -7,12 +8,30 @@ import ./tally { Tally }
 
 pub fn format(script: Script, outcome: Outcome) -> Text {
   sections = [
+    drain_list(script, outcome),
     pause_table(script, outcome),
     session_table(script, outcome),
     stream_table(script, outcome),
     verdict(outcome),
   ]
   sections.filter(section => not section.is_empty()).join("\n")
+}
+
+fn drain_list(script: Script, outcome: Outcome) -> Text {
+  lines = outcome.drains.map(drain => {
+    "{script.relays[drain.relay]} began to drain at {time(drain.start)}, and {fate(drain.end)}.\n"
+  })
+
+  lines.join("")
+}
+
+fn fate(end: DrainEnd?) -> Text {
+  match end {
+    some(:emptied(at)) => "was empty at {time(at)}"
+    some(:down(at)) => "was down at {time(at)}"
+    some(:called_off(at)) => "was back in service at {time(at)}, before it was empty"
+    none => "never emptied"
+  }
 }
 
 fn pause_table(script: Script, outcome: Outcome) -> Text {
@@ -85,13 +104,18 @@ fn verdict(outcome: Outcome) -> Text {
 
   broken = outcome.streams.count(((_, tally)) => not tally.is_intact())
   stranded = outcome.pauses.count(pause => pause.resumed is none)
+  stuck = outcome.drains.count(drain => drain.end is none)
   var problems = List<Text>()
   if broken > 0 {
-    problems.push("{broken.with_noun("stream", "streams")} wrong or incomplete")
+    problems.push(broken.with_noun("stream", "streams") + " wrong or incomplete")
   }
 
   if stranded > 0 {
-    problems.push("{stranded.with_noun("session", "sessions")} still paused")
+    problems.push(stranded.with_noun("session", "sessions") + " still paused")
+  }
+
+  if stuck > 0 {
+    problems.push(stuck.with_noun("relay", "relays") + " not drained")
   }
 
   run + "FAILED: {problems.join(", ")}.\n"

@@ -30,6 +30,7 @@ pub fn Payload.size(self) -> Size {
 
 // Something that's so for a while. If two spells of one overlap, it lasts until both have ended.
 pub type Condition =
+  | draining(RelayId)
   | crashed(RelayId)
   | isolated(RelayId)  // The relay runs, but no packet gets in or out.
   | stalled(StreamId)  // The application doesn't read the stream.

@@ -3,10 +3,10 @@
 import ./conversation { Conversation, first_route }
 import ./endpoint { Config }
 import ./ledger { Ledger, Side }
+import ./machine { Drain, Machine }
 import ./network { Network }
-import ./pauses { Cause, Pause, Stopwatch }
-import ./protocol { Packet, RelayId, Route, SessionId, Timing }
-import ./relay { Relay }
+import ./pauses { Pause, Stopwatch }
+import ./protocol { Packet, Route, SessionId, Timing }
 import ./script { Action, Condition, Script, StreamId }
 import ./tally { Tally }
 
@@ -17,19 +17,20 @@ pub data Outcome {
   ended_at: Duration,
   streams: List<(StreamId, Tally)>,
   pauses: List<Pause>,  // In the order that they began.
+  drains: List<Drain>,  // Likewise.
   packets_sent: Int,
   packets_lost: Int,
 }
 
 pub fn Outcome.is_success(self) -> Bool {
+  claim if result {
+    every stream in @streams { stream.1.is_intact() }
+  }
+
   @streams.all(((_, tally)) => tally.is_intact())
     and @pauses.all(pause => pause.resumed is not none)
+    and @drains.all(drain => drain.end is not none)
 }
-
-// The computer that a relay runs on. Each count is how many of the script's spells are in force.
-data Machine { relay: Relay, crashes: Size = 0, isolations: Size = 0, crashed_at: Duration? = none }
-
-fn Machine.is_reachable(self) -> Bool { @crashes == 0 and @isolations == 0 }
 
 type World {
   timing: Timing,
@@ -58,9 +59,7 @@ fn World.new(script: Script, seed: Int) -> World {
   var world = World {
     timing,
     network: Network(script.weather, seed),
-    machines: List.filled_by(script.relays.size, id => Machine {
-      relay: Relay(id, script.relays.size, timing),
-    }),
+    machines: List.filled_by(script.relays.size, id => Machine(id, script.relays.size, timing)),
   }
 
   for id, plan in script.sessions {
@@ -84,16 +83,9 @@ fn World.apply(edit self, action: Action) {
 fn World.count_spell(edit self, condition: Condition, change: Int) {
   match condition {
     :stalled(stream) => @conversations[stream.session].stall(stream, change)
-    :isolated(relay) => @machines[relay].isolations += change
-    :crashed(relay) => {
-      rebooted = Relay(relay, @machines.size, @timing)
-      edit machine = @machines[relay]
-      machine.crashes += change
-      if change > 0 {
-        machine.relay = rebooted
-        machine.crashed_at = @now
-      }
-    }
+    :draining(relay) => @machines[relay].drain(@now, change)
+    :crashed(relay) => @machines[relay].crash(@now, change)
+    :isolated(relay) => @machines[relay].isolate(change)
   }
 }
 
@@ -128,8 +120,10 @@ fn World.finish(edit self) {
   }
 }
 
+// The bytes and closing notices to deliver, and the sessions to move.
 fn World.work_left(self) -> Int {
   @conversations.sum(conversation => conversation.outstanding())
+    + @machines.sum(machine => machine.sessions_to_move())
 }
 
 fn World.has_lost_patience(self, progress_at: Duration) -> Bool {
@@ -139,10 +133,7 @@ fn World.has_lost_patience(self, progress_at: Duration) -> Bool {
 fn World.run_nodes(edit self) {
   var out = List<Packet>()
   while @network.arrival(@now) is some(packet) { @deliver(packet, edit out) }
-  for edit machine in @machines {
-    if machine.crashes == 0 { machine.relay.tick(@now, edit out) }
-  }
-
+  for edit machine in @machines { machine.tick(@now, edit out) }
   for edit conversation in @conversations { conversation.tick(@now, edit out) }
   for packet in take out {
     if @can_leave(packet) { @network.send(@now, packet) }
@@ -174,22 +165,21 @@ fn World.deliver(edit self, packet: Packet, edit out: List<Packet>) {
 }
 
 fn World.observe(edit self, id: SessionId) {
-  @stopwatches[id].observe(@now, @flowing_route(id), @cause(@stopwatches[id].route.relay))
+  cause = @machines[@stopwatches[id].route.relay].cause_of_pause(@now)
+  @stopwatches[id].observe(@now, @flowing_route(id), cause)
 }
 
-// A session flows while both of its ends follow a route that a reachable relay is serving.
+// A session flows while both of its ends are sending on a route that a reachable relay is serving.
 fn World.flowing_route(self, id: SessionId) -> Route? {
-  route = @conversations[id].end(:client).route
-  machine = @machines[route.relay]
-  is_served = machine.is_reachable() and machine.relay.route_of(id) == route
-  if is_served and @conversations[id].end(:host).route == route { route } else { none }
-}
-
-// Why a session would stop flowing through this relay in this tick.
-fn World.cause(self, relay: RelayId) -> Cause {
-  machine = @machines[relay]
-  if machine.crashed_at == @now { return :crash }
-  if machine.isolations > 0 { :isolation } else { :silence }
+  client = @conversations[id].end(:client)
+  host = @conversations[id].end(:host)
+  if client.is_paused or host.is_paused or client.route != host.route { return none }
+  machine = @machines[client.route.relay]
+  if machine.is_reachable() and machine.relay.route_of(id) == client.route {
+    client.route
+  } else {
+    none
+  }
 }
 
 fn World.outcome(self, script: Script) -> Outcome {
@@ -207,6 +197,7 @@ fn World.outcome(self, script: Script) -> Outcome {
     ended_at: @now,
     streams,
     pauses: @stopwatches.flat_map(watch => watch.pauses).sorted_by(pause => pause.start),
+    drains: @machines.flat_map(machine => machine.drains).sorted_by(drain => drain.start),
     packets_sent: @network.sent,
     packets_lost: @network.lost,
   }

@@ -64,3 +64,78 @@ test "a run that can't finish is given up, and fails" {
   expect not stranded.is_success() and stranded.summary() == ["crash 0>none"]
   expect not play(upload + each("at 0s stall s/file up", "network loss 100%")).is_success()
 }
+
+// The poll takes 20 ms. The ends pause at 80 ms, their last receipt is back at 109 ms, and then
+// come the offer and the resume.
+test "a drain on a calm network moves a busy session, and nothing is resent" {
+  outcome = play(upload + "at 50ms drain a")
+  expect outcome.is_success() and outcome.resent() == 0
+  expect outcome.summary() == ["drain 0>1 49ms"]
+  expect outcome.drains == [Drain { relay: 0, start: 50ms, end: :emptied(129ms) }]
+}
+
+test "quiet sessions move first, pause least and are spread over the peers" {
+  outcome = play(
+    upload + """
+      session typing on a
+      channel typing/shell keys window 1K
+      at 0ms type typing/shell up "uptime" every 5ms
+      session idle on a
+      at 0ms send s/file down 1M
+      at 100ms drain a
+      """
+  )
+  expect outcome.is_success()
+  expect outcome.pauses.map(pause => pause.session) == [2, 1, 0]
+  expect outcome.summary() == ["drain 0>1 30ms", "drain 0>2 30ms", "drain 0>1 49ms"]
+}
+
+test "a full window and a half-closed channel are kept through two moves" {
+  outcome = play(
+    upload + """
+      at 0ms stall s/file up for 2s
+      at 0ms close s/shell down
+      at 200ms drain a
+      at 600ms drain b
+      at 1s type s/shell up "exit" every 20ms
+      """
+  )
+  expect outcome.is_success() and outcome.resent() == 0
+  expect outcome.summary() == ["drain 0>1 30ms", "drain 1>2 30ms"]
+  expect outcome.streams.map(((_, tally)) => (tally.received, tally.notice_at))[..2]
+    == [(9, none), (0, 20ms)]
+  expect outcome.streams[2].1.peak_unread == 65_536
+}
+
+test "a session survives a crash of either relay at any moment of its move" {
+  outcome = play(upload + "at 20ms drain a\nat {each(20..120)}ms crash {each("a", "b")}")
+  expect outcome.is_success()
+  expect outcome.pauses.last()?.resumed?.relay != 0
+}
+
+test "relays that drain at once don't pass sessions back and forth" {
+  outcome = play(upload + "session t on b\nat 50ms drain a\nat {each(50, 65, 90, 125)}ms drain b")
+  expect outcome.is_success() and outcome.pauses.size <= 3
+  for session in 0..2 {
+    expect outcome.pauses.last_where(pause => pause.session == session)?.resumed?.relay == 2
+  }
+}
+
+test "with no peer to take it, a session keeps running where it is" {
+  outcome = play(upload + "at 0ms crash b\nat 0ms drain c\nat 50ms drain a")
+  expect outcome.pauses == [] and outcome.streams.all(((_, tally)) => tally.is_intact())
+  expect not outcome.is_success() and outcome.drains[1].end is none
+}
+
+test "a relay still drains after a restart, until its drain ends" {
+  outcome = play(
+    upload + """
+      at 0ms crash b
+      at 0ms crash c
+      at 10ms drain a for 2s
+      at 20ms crash a for 10ms
+      """
+  )
+  expect outcome.is_success() and outcome.drains[0].end == :down(20ms)
+  expect outcome.pauses[0].resumed is some(resumed) and resumed.at > 2010ms
+}

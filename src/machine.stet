@@ -1,0 +1,65 @@
+// The simulated computer that a relay runs on, and what a script can do to it. In each method,
+// `change` is 1 when a spell begins and -1 when it ends.
+import ./pauses { Cause }
+import ./protocol { Packet, RelayId, Timing }
+import ./relay { Relay }
+
+pub data Drain { relay: RelayId, start: Duration, end: DrainEnd? = none }
+pub type DrainEnd = emptied(Duration) | down(Duration) | called_off(Duration)
+
+pub type Machine {
+  pub relay: Relay,
+  pub readonly drains: List<Drain> = [],
+  drain_spells: Size = 0,
+  crash_spells: Size = 0,
+  isolation_spells: Size = 0,
+  crashed_at: Duration? = none,
+}
+
+pub fn Machine.new(id: RelayId, relay_count: Size, timing: Timing) -> Machine {
+  Machine { relay: Relay(id, relay_count, timing) }
+}
+
+pub fn Machine.is_reachable(self) -> Bool { @crash_spells == 0 and @isolation_spells == 0 }
+
+pub fn Machine.isolate(edit self, change: Int) { @isolation_spells += change }
+
+pub fn Machine.crash(edit self, now: Duration, change: Int) {
+  @crash_spells += change
+  if change > 0 {
+    @relay = @relay.restarted()
+    @crashed_at = now
+    @end_drain(:down(now))
+  }
+}
+
+pub fn Machine.drain(edit self, now: Duration, change: Int) {
+  if @drain_spells == 0 { @drains.push(Drain { relay: @relay.id, start: now }) }
+  @drain_spells += change
+  @relay.is_draining = @drain_spells > 0
+  if @crash_spells > 0 { @end_drain(:down(now)) }
+  if @relay.session_count() == 0 { @end_drain(:emptied(now)) }
+  if @drain_spells == 0 { @end_drain(:called_off(now)) }
+}
+
+// Only a drain's first ending counts.
+fn Machine.end_drain(edit self, end: DrainEnd) {
+  if edit @drains.last() is some(drain) and drain.end is none { drain.end = end }
+}
+
+pub fn Machine.tick(edit self, now: Duration, edit out: List<Packet>) {
+  if @crash_spells > 0 { return }
+  @relay.tick(now, edit out)
+  if @relay.session_count() == 0 { @end_drain(:emptied(now)) }
+}
+
+pub fn Machine.sessions_to_move(self) -> Size {
+  if @relay.is_draining { @relay.session_count() } else { 0 }
+}
+
+// Why a session that has been flowing through this relay would stop in this tick.
+pub fn Machine.cause_of_pause(self, now: Duration) -> Cause {
+  if @crashed_at == now { return :crash }
+  if @isolation_spells > 0 { return :isolation }
+  if @relay.is_draining or @relay.is_moving_a_session() { :drain } else { :silence }
+}
