@@ -36,7 +36,7 @@ pub fn Machine.crash(edit self, now: Duration, change: Int) {
 pub fn Machine.drain(edit self, now: Duration, change: Int) {
   if @drain_spells == 0 { @drains.push(Drain { relay: @relay.id, start: now }) }
   @drain_spells += change
-  @relay.is_draining = @drain_spells > 0
+  @relay.set_draining(@drain_spells > 0)
   if @crash_spells > 0 { @end_drain(:down(now)) }
   if @relay.session_count() == 0 { @end_drain(:emptied(now)) }
   if @drain_spells == 0 { @end_drain(:called_off(now)) }

@@ -21,13 +21,19 @@ pub type Relay {
   pub readonly id: RelayId,
   relay_count: Size,
   timing: Timing,
-  pub is_draining: Bool = false,  // The engineer sets this.
+  pub readonly is_draining: Bool = false,
   sessions: Map<SessionId, Session> = Map(),
   halving_due_at: Duration = 0s,
   peers: Map<RelayId, Peer> = Map(),
   poll_due_at: Duration = 0s,
   move: Move? = none,
 }
+  // A draining relay never gains a session, so once it's empty it stays empty.
+  claim every method except [session] {
+    if old @is_draining {
+      every id, _ in @sessions { (old @sessions).has(id) }
+    }
+  }
 
 pub fn Relay.new(id: RelayId, relay_count: Size, timing: Timing) -> Relay {
   Relay { id, relay_count, timing }
@@ -37,6 +43,8 @@ pub fn Relay.new(id: RelayId, relay_count: Size, timing: Timing) -> Relay {
 pub fn Relay.restarted(self) -> Relay {
   Relay { id: @id, relay_count: @relay_count, timing: @timing, is_draining: @is_draining }
 }
+
+pub fn Relay.set_draining(edit self, is_draining: Bool) { @is_draining = is_draining }
 
 pub fn Relay.is_moving_a_session(self) -> Bool { @move is not none }
 
