@@ -18,3 +18,26 @@
 4. When my session resumes, my waiting keystrokes go out before any bulk transfer.
 5. A draining relay moves its quietest session first, and takes on no new ones.
 6. The command never says that all is well if a byte or a closing notice is wrong or missing.
+
+## Other rules
+- Only relays crash. Endpoints don't, and nobody forges or damages a packet.
+- Keystrokes go before bulk at all times and in both directions, so enough of them can starve it.
+  Channels of one kind take turns.
+- A session's quietness is the bytes that it has carried, halved every 500 ms. A relay moves one
+  session at a time.
+- A drain outlasts a crash: the relay restarts empty, and still takes no sessions until the drain
+  ends. A move that's under way when a drain ends is finished.
+- If no peer can take a session, it keeps running on the draining relay.
+- A pause lasts from when either end stops, or the relay is lost, until both ends are on one working
+  relay. It leaves out any wait for a lost packet to be resent.
+- A pause's cause is `drain`, `crash`, `isolation`, or `silence` if lost heartbeats made the client
+  leave a working relay. A move that fails is a pause from a relay to itself.
+- The timeout is four times the longest delay of a hop, plus 20 ms. A client looks for another relay
+  after four timeouts of silence.
+- After a loss, a sender resends from the first missing byte, so `resent` may count bytes that had
+  arrived.
+- A run ends when its events are over, its streams are delivered and its drains and pauses have
+  ended. It's given up after 1,000 timeouts with no progress, counted from the last event.
+- If two spells of one kind overlap on a relay or a stream, it lasts until both have ended.
+- A script is refused if it has no sessions, or sends on or closes a stream that it has closed.
+- The report leaves out streams on which nothing was sent or closed.

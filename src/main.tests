@@ -1,6 +1,9 @@
 // These tests run the real main on a simulated machine.
 import server/scenarios { CommandResult, run_command, start_command }
 
+const example: [u8] = embed "../examples/maintenance.relay"
+const example_report: [u8] = embed "../examples/maintenance.out"
+
 const crash = """
   relays a b
   session ops on a
@@ -80,6 +83,13 @@ test "a report says how each drain ended" with scenarios {
     expect stuck.exit_code == 1
     expect stuck.stdout.starts_with("b began to drain at 1,000ms, and never emptied.\n")
     expect stuck.stdout.ends_with("FAILED: 1 relay not drained.\n")
+  })
+}
+
+test "the example in README.md" with scenarios {
+  with_tool(() => {
+    expect run_command("", input: example.utf8_lossy())
+      == CommandResult { stdout: example_report.utf8_lossy() }
   })
 }
 
