@@ -88,7 +88,7 @@ and crashes of relays (src/stream_proof.stet):
 
 **Also proved:**
 - An endpoint never picks a bulk channel while a keystroke is waiting and within its limit. On
-  resuming, all that isn't acknowledged counts as waiting.
+  resuming, every byte that isn't acknowledged counts as waiting.
 - The session that a relay picks to move has the lowest count of recent bytes. Keeping that count is
   only tested.
 - A draining relay never gains a session.

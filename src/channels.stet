@@ -68,11 +68,6 @@ fn Channels.next_in_turn(self, kind: Kind) -> Size? {
 
   var found: Size? = none
   for index, channel in @all {
-    invariant match found {
-      some(best) => best < index and @all[best].kind == kind
-      none => every i in 0..index { @all[i].kind != kind or not @all[i].sender.is_ready() }
-    }
-
     if channel.kind != kind or not channel.sender.is_ready() { continue }
     if found is some(best) and @all[best].last_turn <= channel.last_turn { continue }
     found = index

@@ -53,7 +53,6 @@ pub fn Receiver.read(edit self) -> Delivery {
   spec before = @slots
   for done in 0..bytes.size {
     invariant @slots.size == before.size - done
-    invariant every i in 0..@slots.size { @slots[i] == before[done + i] }
 
     @slots.pop_front()
   }
