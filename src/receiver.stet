@@ -19,9 +19,12 @@ pub type Receiver {
 
 pub fn Receiver.new(window: Size) -> Receiver { Receiver { window } }
 
-pub fn Receiver.limit(self) -> Int { @consumed + @window }
+// A vast window would reach past the greatest offset that a stream can have.
+pub fn Receiver.limit(self) -> Size { @consumed.plus_capped(@window) }
 
 pub fn Receiver.receipt(self) -> Receipt {
+  claim never panics
+
   Receipt { received: @received, limit: @limit(), knows_end: @end is not none }
 }
 

@@ -139,3 +139,16 @@ test "a relay still drains after a restart, until its drain ends" {
   expect outcome.is_success() and outcome.drains[0].end == :down(20ms)
   expect outcome.pauses[0].resumed is some(resumed) and resumed.at > 2010ms
 }
+
+test "the largest window and rate that a script can name are usable" {
+  outcome = play(
+    upload + """
+      network rate 67108864G
+      channel s/vast bulk window 67108864G
+      at 0ms send s/vast up 5K
+      at 50ms drain a
+      at 200ms send s/vast up 5K
+      """
+  )
+  expect outcome.is_success() and outcome.streams[4].1.received == 10_240
+}
