@@ -125,3 +125,12 @@ test "a pause and a resume have the same effect in either order" {
   expect client.answers(0ms, second, :pause) == [client.packet(second, :superseded)]
   expect not client.is_paused
 }
+
+test "a tick sends its rate, in segments of at most 1,200 bytes" {
+  config = Config { timing: Timing { timeout: 60ms }, rate: 3000, relay_count: 1 }
+  terms = [Terms { kind: :bulk, window: 9000 }, Terms { kind: :keys, window: 9000 }]
+  var client = Endpoint(config, Leg { session: 0, side: :client, route: first }, terms)
+  client.write(bulk, "B".repeat(5000))
+  client.write(keys, "k".repeat(1201))
+  expect client.sent(0ms) == "{"k".repeat(1200)}>0 k>0 {"B".repeat(1200)}>0 {"B".repeat(599)}>0"
+}
