@@ -31,7 +31,8 @@
 - A pause lasts from when either end stops, or the relay is lost, until both ends are on one working
   relay. It leaves out any wait for a lost packet to be resent.
 - A pause's cause is `drain`, `crash`, `isolation`, or `silence` if lost heartbeats made the client
-  leave a working relay. A move that fails is a pause from a relay to itself.
+  leave a working relay, even one that's draining. A move that fails is a pause from a relay to
+  itself. If a relay misses its peer's acceptance and takes the session back, that's a `drain` too.
 - The timeout is four times the longest delay of a hop, plus 20 ms. A client looks for another relay
   after four timeouts of silence.
 - After a loss, a sender resends from the first missing byte, so `resent` may count bytes that had

@@ -41,6 +41,7 @@ test "all relays but one drain fully, and resend nothing unless packets are lost
     expect outcome.drains.all(drain => drain.end is some(:emptied(_)))
     if loss is none {
       expect outcome.streams.sum(((_, tally)) => tally.resent) == 0
+      expect outcome.pauses.all(pause => pause.cause is :drain)
     }
   }
 }

@@ -57,9 +57,8 @@ pub fn Machine.sessions_to_move(self) -> Size {
   if @relay.is_draining { @relay.session_count() } else { 0 }
 }
 
-// Why a session that has been flowing through this relay would stop in this tick.
-pub fn Machine.cause_of_pause(self, now: Duration) -> Cause {
+// What has cut off, in this tick, any session that was flowing through this relay.
+pub fn Machine.outage(self, now: Duration) -> Cause? {
   if @crashed_at == now { return :crash }
-  if @isolation_spells > 0 { return :isolation }
-  if @relay.is_draining or @relay.is_moving_a_session() { :drain } else { :silence }
+  if @isolation_spells > 0 { :isolation } else { none }
 }

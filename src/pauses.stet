@@ -30,11 +30,16 @@ pub fn Stopwatch.new(session: SessionId, route: Route) -> Stopwatch { Stopwatch 
 
 pub fn Stopwatch.is_paused(self) -> Bool { @pauses.last() is some(last) and last.resumed is none }
 
+// Whether a pause would begin or end.
+pub fn Stopwatch.has_news(self, flowing: Route?) -> Bool {
+  if @is_paused() { flowing is not none } else { flowing != @route }
+}
+
 // `flowing` is the route on which traffic can pass now. `cause` is used only if a pause begins. A
 // session that changes its route within one tick gets a pause of no length.
 pub fn Stopwatch.observe(edit self, now: Duration, flowing: Route?, cause: Cause) {
+  if not @has_news(flowing) { return }
   if not @is_paused() {
-    if flowing == @route { return }
     @pauses.push(Pause { session: @session, cause, start: now, relay: @route.relay })
   }
 

@@ -26,8 +26,7 @@ fn Script.is_out(self, relay: RelayId, from: Duration, to: Duration) -> Bool {
   @has_spell(:crashed(relay), from, to) or @has_spell(:isolated(relay), from, to)
 }
 
-// `since` is when the session's previous pause began.
-fn expect_true_cause(script: Script, pause: Pause, since: Duration) {
+fn expect_true_cause(script: Script, pause: Pause) {
   crash = script.events.any(
     event => event.at == pause.start and event.action == :begin(:crashed(pause.relay))
   )
@@ -35,9 +34,11 @@ fn expect_true_cause(script: Script, pause: Pause, since: Duration) {
   expect (pause.cause is :crash) == crash
   expect (pause.cause is :isolation) == (isolation and not crash)
 
-  // A move can begin while the relay's `resume` is still on its way to an end.
+  // On a bad network, any relay that has drained may still be moving the session.
   if pause.cause is :drain {
-    expect script.has_spell(:draining(pause.relay), since, pause.start)
+    expect script.events.any(
+      event => event.at <= pause.start and event.action is :begin(:draining(_))
+    )
   }
 }
 
@@ -57,14 +58,13 @@ test "a session's pauses follow on from each other, cover its outages and have t
   outcome = story.play(seed)
   expect outcome.pauses.map(pause => pause.start).is_sorted()
   for session, plan in script.sessions {
-    var stay = Resumption { at: 0ms, relay: plan.relay }, paused_at = 0ms
+    var stay = Resumption { at: 0ms, relay: plan.relay }
     for pause in outcome.pauses_of(session) {
       expect pause.relay == stay.relay
       expect stay.at <= pause.start <= pause.ending().at < outcome.ended_at
       expect not script.is_out(stay.relay, stay.at, pause.start - 1ms)
-      expect_true_cause(script, pause, paused_at)
+      expect_true_cause(script, pause)
       stay = pause.ending()
-      paused_at = pause.start
     }
 
     expect not script.is_out(stay.relay, stay.at, outcome.ended_at)

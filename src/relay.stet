@@ -46,8 +46,6 @@ pub fn Relay.restarted(self) -> Relay {
 
 pub fn Relay.set_draining(edit self, is_draining: Bool) { @is_draining = is_draining }
 
-pub fn Relay.is_moving_a_session(self) -> Bool { @move is not none }
-
 pub fn Relay.session_count(self) -> Size { @sessions.size }
 
 pub fn Relay.route_of(self, id: SessionId) -> Route? { @sessions.get(id)?.route }

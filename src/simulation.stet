@@ -5,7 +5,7 @@ import ./endpoint { Config }
 import ./ledger { Ledger, Side }
 import ./machine { Drain, Machine }
 import ./network { Network }
-import ./pauses { Pause, Stopwatch }
+import ./pauses { Cause, Pause, Stopwatch }
 import ./protocol { Packet, Route, SessionId, Timing }
 import ./script { Action, Condition, Script, StreamId }
 import ./tally { Tally }
@@ -39,6 +39,7 @@ type World {
   machines: List<Machine>,
   conversations: List<Conversation> = [],
   stopwatches: List<Stopwatch> = [],
+  joined: Set<(SessionId, Route)> = Set(),  // The routes that a client asked for and was given.
 }
 
 pub fn run(script: Script, seed: Int) -> Outcome {
@@ -153,7 +154,12 @@ fn World.deliver(edit self, packet: Packet, edit out: List<Packet>) {
     :to_end(leg, message) => @conversations[leg.session].receive(@now, leg, message, edit out)
     :to_relay(leg, message) => {
       edit machine = @machines[leg.route.relay]
-      if machine.is_reachable() { machine.relay.receive(@now, leg, message, edit out) }
+      if not machine.is_reachable() { return }
+      is_asking = message is :join(_) and machine.relay.route_of(leg.session) != leg.route
+      machine.relay.receive(@now, leg, message, edit out)
+      if is_asking and machine.relay.route_of(leg.session) == leg.route {
+        @joined.add((leg.session, leg.route))
+      }
     }
     :to_peer(from, to, message) => {
       edit machine = @machines[to]
@@ -165,8 +171,22 @@ fn World.deliver(edit self, packet: Packet, edit out: List<Packet>) {
 }
 
 fn World.observe(edit self, id: SessionId) {
-  cause = @machines[@stopwatches[id].route.relay].cause_of_pause(@now)
-  @stopwatches[id].observe(@now, @flowing_route(id), cause)
+  flowing = @flowing_route(id)
+  if not @stopwatches[id].has_news(flowing) { return }
+  @stopwatches[id].observe(@now, flowing, @cause_of_pause(id))
+}
+
+// Only a join or a move takes a session off a working relay. The move may be another relay's, which
+// is taking back a session that it doesn't know has gone.
+fn World.cause_of_pause(self, id: SessionId) -> Cause {
+  left = @stopwatches[id].route
+  if @machines[left.relay].outage(@now) is some(cause) { return cause }
+  routes = [
+    @conversations[id].end(:client).route,
+    @conversations[id].end(:host).route,
+    @machines[left.relay].relay.route_of(id) else left,
+  ]
+  if routes.any(route => route != left and @joined.has((id, route))) { :silence } else { :drain }
 }
 
 // A session flows while both of its ends are sending on a route that a reachable relay is serving.

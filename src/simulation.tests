@@ -152,3 +152,15 @@ test "the largest window and rate that a script can name are usable" {
   )
   expect outcome.is_success() and outcome.streams[4].1.received == 10_240
 }
+
+// The isolation ends just too late to stop the client's join, and the drain has yet to pause it.
+test "a client that leaves a draining relay by itself isn't counted as moved" {
+  outcome = play(upload + "at 50ms isolate a for 245ms\nat 296ms drain a")
+  expect outcome.summary() == ["isolation 0>0 245ms", "silence 0>1 0s"]
+}
+
+// Relay a misses b's acceptance, gives the move up, and then has to make it again.
+test "a session that's taken back from a working peer is paused by the drain" {
+  outcome = play("relays a b\nsession s on a\nat 0ms drain a\nat 55ms isolate a for 110ms")
+  expect outcome.summary() == ["drain 0>1 30ms", "drain 1>0 0s", "drain 0>1 30ms"]
+}
