@@ -11,6 +11,9 @@ pub table Fault | text: Str {
   bulk_first    | "bulk was sent before waiting keystrokes"
 }
 
+// How things stood when the reading application was given a closing notice.
+spec data Notice { bytes_read: Int, was_closed: Bool }
+
 pub type Tally {
   pub readonly window: Size,
   // The script has sent this much, though some may not be written yet.
@@ -27,6 +30,7 @@ pub type Tally {
   transmitted_on_route: Int = 0,
   all_written: ProofOnly<List<u8>> = proof_only([]),
   all_read: ProofOnly<List<u8>> = proof_only([]),
+  all_notices: ProofOnly<List<Notice>> = proof_only([]),
 }
   // Unless a fault is reported, what was read is exactly the start of what was written.
   claim if @fault is none {
@@ -34,6 +38,20 @@ pub type Tally {
       and @all_written.size == @received + @unread.size
       and (every i in 0..@received { @all_read[i] == @all_written[i] })
       and (every i in 0..@unread.size { @unread[i] == @all_written[@received + i] })
+  }
+
+  // Unless a fault is reported, there's at most one notice. It followed a close, and no byte
+  // followed it.
+  claim if @fault is none {
+    @all_notices
+      == if @notice_at is none { [] } else { [Notice { bytes_read: @received, was_closed: true }] }
+  }
+
+  claim if @fault is none and @notice_at is not none { @is_closed }
+
+  // A fault is never forgotten.
+  claim every method {
+    if old @fault is not none { @fault == old @fault }
   }
 
 pub fn Tally.new(window: Size) -> Tally { Tally { window } }
@@ -44,25 +62,44 @@ pub fn Tally.note_close(edit self) { @is_closed = true }
 
 // Records the bytes that the application hands to its endpoint.
 pub fn Tally.note_write(edit self, bytes: [u8]) {
+  claim @all_written == old @all_written + bytes
+
   for byte in bytes { @unread.push_back(byte) }
   @all_written = proof_only(@all_written + bytes)
 }
 
 pub fn Tally.note_delivery(edit self, now: Duration, delivery: Delivery) {
+  claim @all_read == old @all_read + delivery.bytes
+  claim @all_notices.size == old @all_notices.size + if delivery.closes { 1 } else { 0 }
+
+  // A delivery that's right is never taken for a fault.
+  claim if old @fault is none
+      and (old @all_notices).is_empty()
+      and @all_read.is_prefix_of(@all_written)
+      and (not delivery.closes or (@is_closed and @all_read.size == @sent)) {
+    @fault is none
+  }
+
   for byte in delivery.bytes {
     if @unread.pop_front() != byte { @fault = @fault else :wrong_bytes }
   }
 
   @received += delivery.bytes.size
   @all_read = proof_only(@all_read + delivery.bytes)
+  follows_notice = @notice_at is not none and (delivery.closes or not delivery.bytes.is_empty())
+  is_early = delivery.closes and (not @is_closed or @received != @sent)
+  if follows_notice or is_early { @fault = @fault else :wrong_notice }
   if delivery.closes {
-    if not @is_closed or @received != @sent or @notice_at is not none { @report(:wrong_notice) }
     @notice_at = now
+    @all_notices =
+      proof_only(@all_notices + [Notice { bytes_read: @all_read.size, was_closed: @is_closed }])
   }
 }
 
 // Checks the offset up to which the sender believes that it may send.
 pub fn Tally.note_limit(edit self, limit: Int) {
+  claim (@fault is none) == (old @fault is none and limit <= @received + @window)
+
   if limit > @received + @window { @report(:over_limit) }
 }
 
@@ -95,6 +132,11 @@ pub fn Tally.outstanding(self) -> Int {
 pub fn Tally.is_intact(self) -> Bool {
   claim if result { @all_read == @all_written and @all_read.size == @sent }
   claim if result { @is_closed == (@notice_at is not none) }
+
+  // A closed stream had one notice, after its close and its last byte. An open one had none.
+  claim if result {
+    @all_notices == if @is_closed { [Notice { bytes_read: @sent, was_closed: true }] } else { [] }
+  }
 
   @fault is none
     and @unread.is_empty()

@@ -37,6 +37,14 @@ test "a notice that's early, repeated or unasked for is caught" {
   expect after(["abc."], is_closed: false).fault == :wrong_notice
 }
 
+test "a byte that follows the notice is caught, even if it was sent after it" {
+  var stream = after(["abc."])
+  stream.note_send(1)
+  stream.note_write("d")
+  stream.note_delivery(0s, Delivery { bytes: "d".bytes })
+  expect stream.fault == :wrong_notice
+}
+
 test "an allowance beyond the window is caught" {
   var stream = after(["a"])
   stream.note_limit(5)
