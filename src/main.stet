@@ -30,6 +30,11 @@ fn complain(exit: Exit, message: Str) -> u8 {
 }
 
 fn main() -> u8 {
+  // The command exits with 0 only after a run that succeeded, or for an option such as --help.
+  claim if result == 0 {
+    cli.read failed _ or (last simulation.run returned outcome and outcome.is_success())
+  }
+
   options = cli.read<Options>("relay-drain") catch e { return cli.report(e) }
   input = io.reader_or_stdin(options.script?.path()).read_all() catch e {
     return complain(:bad_script, "{e}")

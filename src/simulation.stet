@@ -23,9 +23,10 @@ pub data Outcome {
 }
 
 pub fn Outcome.is_success(self) -> Bool {
-  claim if result {
-    every stream in @streams { stream.1.is_intact() }
-  }
+  claim result
+    == ((every stream in @streams { stream.1.is_intact() })
+      and (every pause in @pauses { pause.resumed is not none })
+      and (every drain in @drains { drain.end is not none }))
 
   @streams.all(((_, tally)) => tally.is_intact())
     and @pauses.all(pause => pause.resumed is not none)
