@@ -25,10 +25,18 @@ pub type Stopwatch {
   pub readonly route: Route,  // The last one on which the session flowed.
   pub readonly pauses: List<Pause> = [],
 }
+  // Each pause but the last has ended, on the relay where the next one begins.
+  claim every i in 1..@pauses.size { @pauses[i - 1].resumed?.relay == @pauses[i].relay }
+  claim if @pauses.last() is some(last) { (last.resumed?.relay else last.relay) == @route.relay }
 
 pub fn Stopwatch.new(session: SessionId, route: Route) -> Stopwatch { Stopwatch { session, route } }
 
 pub fn Stopwatch.is_paused(self) -> Bool { @pauses.last() is some(last) and last.resumed is none }
+
+// The microseconds of all the pauses, counting one that hasn't ended up to `now`.
+spec fn Stopwatch.time_paused(self, now: Duration) -> Int {
+  @pauses.sum(pause => (pause.resumed?.at else now).micros() - pause.start.micros())
+}
 
 // Whether a pause would begin or end.
 pub fn Stopwatch.has_news(self, flowing: Route?) -> Bool {
@@ -38,6 +46,15 @@ pub fn Stopwatch.has_news(self, flowing: Route?) -> Bool {
 // `flowing` is the route on which traffic can pass now. `cause` is used only if a pause begins. A
 // session that changes its route within one tick gets a pause of no length.
 pub fn Stopwatch.observe(edit self, now: Duration, flowing: Route?, cause: Cause) {
+  claim @is_paused() == (flowing is none)
+
+  // The pauses grow by exactly the time for which the session is seen to be stopped.
+  claim every later: Duration {
+    @time_paused(later)
+      == (old self).time_paused(now)
+        + if flowing is none { later.micros() - now.micros() } else { 0 }
+  }
+
   if not @has_news(flowing) { return }
   if not @is_paused() {
     @pauses.push(Pause { session: @session, cause, start: now, relay: @route.relay })
