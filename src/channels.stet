@@ -40,6 +40,21 @@ pub spec fn has_keystroke(channel: Channel, from: Int) -> Bool {
   channel.kind is :keys and from < channel.sender.written() and from < channel.sender.limit
 }
 
+// Whether it has learned nothing since `before` but a receipt for the stream that it sends, and a
+// segment of the one that it receives.
+pub spec fn Channel.follows(self, before: Channel, receipt: Receipt, segment: Segment) -> Bool {
+  @kind == before.kind
+    and @sender.follows(before.sender, receipt)
+    and @receiver.follows(before.receiver, segment)
+}
+
+// Whether it has done nothing since `before` but send and rewind.
+pub spec fn Channel.has_only_sent(self, before: Channel) -> Bool {
+  @kind == before.kind
+    and identical(@receiver, before.receiver)
+    and @sender.follows(before.sender, Receipt {})
+}
+
 // Sends from the channel whose turn it is, or returns none if no channel is ready.
 pub fn Channels.send(edit self, max_bytes: Size) -> Chunk? {
   // Bulk is never sent while a keystroke could be.
@@ -50,6 +65,18 @@ pub fn Channels.send(edit self, max_bytes: Size) -> Chunk? {
   // A channel that's blocked doesn't hold up the others.
   claim if result is none {
     every channel in old @all { not channel.sender.is_ready() }
+  }
+
+  claim @all.size == old @all.size
+  claim every i in 0..@all.size { result?.channel == i or identical(@all[i], (old @all)[i]) }
+  claim if result is some(chunk) {
+    chunk.channel < @all.size
+      and (old @all)[chunk.channel].sender.is_ready()
+      and @all[chunk.channel].has_only_sent((old @all)[chunk.channel])
+      and @all[chunk.channel].sender.has_sent(chunk.segment)
+      and chunk.segment.start == (old @all)[chunk.channel].sender.next
+      and chunk.segment.start + chunk.segment.bytes.size == @all[chunk.channel].sender.next
+      and chunk.segment.bytes.size <= max_bytes
   }
 
   index = try (@next_in_turn(:keys) else @next_in_turn(:bulk))
@@ -82,6 +109,14 @@ pub fn Channels.receipts(self) -> List<Receipt> { @all.map(channel => channel.re
 
 pub fn Channels.acknowledge(edit self, now: Duration, receipts: [Receipt]) {
   require receipts.size == @all.size
+  claim @all.size == old @all.size
+  claim every i, after in @all {
+    before = (old @all)[i]
+    after.kind == before.kind
+      and identical(after.receiver, before.receiver)
+      and after.sender.follows(before.sender, receipts[i])
+      and after.sender.next == max(before.sender.next, receipts[i].received)
+  }
 
   @heard_at = now
   for index, receipt in receipts {
@@ -94,6 +129,11 @@ pub fn Channels.acknowledge(edit self, now: Duration, receipts: [Receipt]) {
 // Rewinds each channel that has waited `timeout`, and then had a receipt that showed no progress.
 // Silence alone isn't enough, since the route may be dead. Call it before each round of sends.
 pub fn Channels.rewind_overdue(edit self, now: Duration, timeout: Duration) {
+  claim @all.size == old @all.size
+  claim every i, after in @all {
+    after.has_only_sent((old @all)[i]) and after.sender.next <= (old @all)[i].sender.next
+  }
+
   for edit channel in @all {
     if @heard_at - channel.waiting_since >= timeout { channel.sender.rewind() }
     if not channel.sender.awaits_receipt() { channel.waiting_since = now }
@@ -103,6 +143,7 @@ pub fn Channels.rewind_overdue(edit self, now: Duration, timeout: Duration) {
 pub fn Channels.rewind_all(edit self) {
   claim @all.size == old @all.size
   claim every channel in @all { channel.sender.next == channel.sender.acknowledged }
+  claim every i, after in @all { after.has_only_sent((old @all)[i]) }
 
   for edit channel in @all { channel.sender.rewind() }
 }

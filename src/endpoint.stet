@@ -1,10 +1,11 @@
 // The rules that a client or a host follows. Like a relay, it's given the time and its packets, and
 // adds those that it sends to `out`.
-import ./channels { Channels, Terms }
+import ./channels { Channel, Channels, Terms }
 import ./ledger { Ledger, Side }
 import ./protocol { Leg, Packet, Route, SessionId, Timing, ToEnd, ToRelay, Traffic }
 import ./receiver { Delivery }
 import ./sender { Sender }
+import ./stream { Receipt, Segment }
 
 const max_segment_bytes = 1200
 
@@ -16,15 +17,18 @@ pub data Config {
 
 pub type Endpoint {
   config: Config,
-  session: SessionId,
-  side: Side,
+  pub readonly session: SessionId,
+  pub readonly side: Side,
   pub readonly route: Route,
   pub readonly is_paused: Bool = false,
-  channels: Channels,
+  pub readonly channels: Channels,
   receipts_due_at: Duration = 0s,
   join_due_at: Duration,  // This is put off for as long as traffic arrives.
   join_attempts: Int = 0,
 }
+  claim every method {
+    @session == old @session and @side == old @side and @channels.all.size == old @channels.all.size
+  }
 
 pub fn Endpoint.new(config: Config, leg: Leg, terms: [Terms]) -> Endpoint {
   Endpoint {
@@ -51,6 +55,25 @@ pub fn Endpoint.read(edit self, now: Duration, channel: Size) -> Delivery {
   delivery
 }
 
+// What a message tells the end on `side` about the stream that it sends on a channel.
+pub spec fn receipt_in(message: ToEnd, side: Side, channel: Int) -> Receipt {
+  match message {
+    :traffic(:receipts(receipts)) => receipts.get(channel) else Receipt {}
+    :resume(ledger) => ledger.state_of(side, channel).receipt
+    else => Receipt {}
+  }
+}
+
+// What it tells that end about the stream that it receives on the channel.
+pub spec fn segment_in(message: ToEnd, side: Side, channel: Int) -> Segment {
+  nothing = Segment { start: 0, bytes: [] }
+  match message {
+    :traffic(:chunk(chunk)) if chunk.channel == channel => chunk.segment
+    :resume(ledger) => ledger.state_of(side.other(), channel).closing_notice() else nothing
+    else => nothing
+  }
+}
+
 pub fn Endpoint.receive(
   edit self,
   now: Duration,
@@ -58,6 +81,22 @@ pub fn Endpoint.receive(
   message: ToEnd,
   edit out: List<Packet>,
 ) {
+  // Each channel learns just what the message says of it. So a `resume` leaves a sender with the
+  // limit that it had, or else the one in the ledger for its own stream.
+  claim if message is :resume(_) and route <= old @route {
+    identical(self, old self)
+  } else {
+    every i, channel in @channels.all {
+      channel.follows(
+        (old @channels.all)[i],
+        receipt_in(message, @side, i),
+        segment_in(message, @side, i),
+      )
+    }
+  }
+
+  claim out == old out or out == old out + [@packet(route, :superseded)]
+
   match message {
     :traffic(traffic) => {
       if route == @route { @put_off_joining(now) }
@@ -89,6 +128,13 @@ fn Endpoint.pause(edit self, now: Duration, route: Route) {
 fn Endpoint.resume(edit self, now: Duration, route: Route, ledger: Ledger) {
   // Whatever the old route may have swallowed is waiting to be sent again.
   claim every channel in @channels.all { channel.sender.next == channel.sender.acknowledged }
+  claim every i, channel in @channels.all {
+    channel.follows(
+      (old @channels.all)[i],
+      receipt_in(:resume(ledger), @side, i),
+      segment_in(:resume(ledger), @side, i),
+    )
+  }
 
   @route = route
   @is_paused = false
@@ -102,7 +148,24 @@ fn Endpoint.resume(edit self, now: Duration, route: Route, ledger: Ledger) {
   @channels.rewind_all()
 }
 
+// Whether the packet comes from this end, and any traffic in it is true of its own channels.
+pub spec fn Endpoint.vouches_for(self, packet: Packet) -> Bool {
+  :to_relay(leg, message) = packet else return false
+  leg.session == @session and leg.side == @side and match message {
+    :traffic(:chunk(chunk)) => leg.route == @route
+      and chunk.channel < @channels.all.size
+      and @channels.all[chunk.channel].sender.has_sent(chunk.segment)
+    :traffic(:receipts(receipts)) => receipts.size == @channels.all.size
+      and every i, receipt in receipts { receipt == @channels.all[i].receiver.receipt() }
+    else => true
+  }
+}
+
 pub fn Endpoint.tick(edit self, now: Duration, edit out: List<Packet>) {
+  claim every i, channel in @channels.all { channel.has_only_sent((old @channels.all)[i]) }
+  claim (old out).is_prefix_of(out)
+  claim every i in old out.size..out.size { @vouches_for(out[i]) }
+
   if now >= @receipts_due_at {
     out.push(@packet(@route, :traffic(:receipts(@channels.receipts()))))
     if @is_paused { out.push(@packet(@route, :paused(@channels.sent()))) }
@@ -119,8 +182,17 @@ pub fn Endpoint.tick(edit self, now: Duration, edit out: List<Packet>) {
 }
 
 fn Endpoint.send_chunks(edit self, edit out: List<Packet>) {
+  claim every i, channel in @channels.all { channel.has_only_sent((old @channels.all)[i]) }
+  claim (old out).is_prefix_of(out)
+  claim every i in old out.size..out.size { @vouches_for(out[i]) }
+
   var budget = @config.rate
   while budget > 0 and @channels.send(min(budget, max_segment_bytes)) is some(chunk) {
+    invariant @channels.all.size == old @channels.all.size
+    invariant every i, channel in @channels.all { channel.has_only_sent((old @channels.all)[i]) }
+    invariant (old out).is_prefix_of(out)
+    invariant every i in old out.size..out.size { @vouches_for(out[i]) }
+
     budget -= chunk.segment.bytes.size
     out.push(@packet(@route, :traffic(:chunk(chunk))))
   }

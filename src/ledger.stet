@@ -45,3 +45,8 @@ pub fn Ledger.new(channel_count: Size) -> Ledger {
 pub fn Ledger.sent_by(self, side: Side) -> edit List<StreamState> {
   if side is :client { @up } else { @down }
 }
+
+// What it says of one stream.
+pub spec fn Ledger.state_of(self, sender: Side, channel: Int) -> StreamState {
+  (if sender is :client { @up } else { @down }).get(channel) else StreamState {}
+}

@@ -28,14 +28,37 @@ pub fn Receiver.receipt(self) -> Receipt {
   Receipt { received: @received, limit: @limit(), knows_end: @end is not none }
 }
 
+// Whether it's as it was `before`, but for what `segment` has brought.
+pub spec fn Receiver.follows(self, before: Receiver, segment: Segment) -> Bool {
+  end = segment.start + segment.bytes.size
+  @window == before.window
+    and @consumed == before.consumed
+    and @is_closed == before.is_closed
+    and @received >= before.received
+    and (if segment.is_last { @end == end } else { @end == before.end })
+    and @slots.size == max(before.slots.size, end - @consumed)
+    and every i in 0..@slots.size {
+      if @slots[i] is some(byte) {
+        (i < before.slots.size and before.slots[i] == byte)
+          or (segment.start <= @consumed + i < end
+            and byte == segment.bytes[@consumed + i - segment.start])
+      }
+    }
+}
+
 pub fn Receiver.accept(edit self, segment: Segment) {
   require segment.end() <= @limit()
+  claim @follows(old self, segment)
 
   // A segment that leaves no gap can be read at once.
   claim if segment.start <= old @received { @received >= segment.end() }
 
   while @consumed + @slots.size < segment.end() { @slots.push_back(none) }
   for offset in max(segment.start, @received)..segment.end() {
+    invariant every i in max(segment.start, @received) - @consumed..offset - @consumed {
+      @slots[i] is not none
+    }
+
     @slots[offset - @consumed] = segment.bytes[offset - segment.start]
   }
 

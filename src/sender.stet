@@ -32,6 +32,31 @@ pub fn Sender.close(edit self) {
   if @closing is :open { @closing = :waiting }
 }
 
+// Whether it still has the same stream to send as `before`, and has learned nothing since but what
+// `receipt` says. It may have sent or rewound meanwhile.
+pub spec fn Sender.follows(self, before: Sender, receipt: Receipt) -> Bool {
+  @limit == max(before.limit, receipt.limit)
+    and @acknowledged == max(before.acknowledged, receipt.received)
+    and @sent >= before.sent
+    and (@closing is :open) == (before.closing is :open)
+    and @acknowledged + @kept.size == before.acknowledged + before.kept.size
+    and every i in 0..@kept.size {
+      @kept[i] == before.kept[@acknowledged - before.acknowledged + i]
+    }
+}
+
+// Whether the segment is a true piece of what it has sent and still keeps.
+pub spec fn Sender.has_sent(self, segment: Segment) -> Bool {
+  end = segment.start + segment.bytes.size
+  @acknowledged <= segment.start
+    and end <= @sent
+    and end <= @acknowledged + @kept.size
+    and (not segment.is_last or (@closing is not :open and end == @acknowledged + @kept.size))
+    and every i in 0..segment.bytes.size {
+      segment.bytes[i] == @kept[segment.start - @acknowledged + i]
+    }
+}
+
 // Whether there's something to send now. A closing notice needs no allowance.
 pub fn Sender.is_ready(self) -> Bool {
   @next < min(@written(), @limit) or (@next == @written() and @closing is :waiting)
@@ -42,6 +67,9 @@ pub fn Sender.awaits_receipt(self) -> Bool { @acknowledged < @next or @closing i
 
 pub fn Sender.send(edit self, max_bytes: Size) -> Segment {
   require @is_ready()
+  claim @follows(old self, Receipt {}) and @has_sent(result)
+  claim result.start == old @next and result.start + result.bytes.size == @next
+  claim result.bytes.size <= max_bytes
 
   start = @next
   end = min(start + max_bytes, min(@written(), @limit))
@@ -56,6 +84,8 @@ pub fn Sender.send(edit self, max_bytes: Size) -> Segment {
 pub fn Sender.acknowledge(edit self, receipt: Receipt) {
   require receipt.received <= @sent
   require not (receipt.knows_end and @closing is :open)
+  claim @follows(old self, receipt)
+  claim @next == max(old @next, receipt.received)
 
   for _ in @acknowledged..receipt.received { @kept.pop_front() }
   @acknowledged = max(@acknowledged, receipt.received)
