@@ -3,8 +3,8 @@
 import ./channels { Chunk, Terms }
 import ./endpoint { Config, Endpoint }
 import ./ledger { Side }
-import ./protocol { Leg, Packet, Route, SessionId, ToEnd }
-import ./script { Payload, SessionPlan, StreamId }
+import ./protocol { Leg, Packet, Route, SessionId, StreamId, ToEnd }
+import ./script { Payload, SessionPlan }
 import ./source { Source }
 import ./tally { Tally }
 

@@ -35,6 +35,10 @@ fn Move.has_settled(self, ledger: Ledger) -> Bool {
 }
 
 fn Relay.drain(edit self, now: Duration, edit out: List<Packet>) {
+  claim @has_ledgers_of(old self)
+  claim (old out).is_prefix_of(out)
+  claim every i in old out.size..out.size { @vouches_for(out[i]) }
+
   // A move is over once its session has gone or has another route, however that came about.
   if @move is some(move) and @route_of(move.session) != move.leaving { @move = none }
 
@@ -129,6 +133,15 @@ pub fn Relay.receive_from_peer(
   message: ToPeer,
   edit out: List<Packet>,
 ) {
+  // A session's ledger is kept, dropped, or replaced by the one that's offered for that session.
+  claim every id, session in @sessions {
+    (old @sessions).get(id)?.ledger == session.ledger
+      or (message is :offer(offer) and offer.session == id and offer.ledger == session.ledger)
+  }
+
+  claim (old out).is_prefix_of(out)
+  claim every i in old out.size..out.size { @vouches_for(out[i]) }
+
   match message {
     :poll => if not @is_draining { out.push(:to_peer(@id, from, :load(@sessions.size))) }
     :load(load) => @peers[from] = Peer { load, heard_at: now }

@@ -29,6 +29,22 @@ pub fn StreamState.note_receipt(edit self, receipt: Receipt) {
   }
 }
 
+spec fn after_receipt(state: StreamState, receipt: Receipt) -> StreamState {
+  var next = state
+  next.note_receipt(receipt)
+  next
+}
+
+// Both lists are in the order of the channels.
+pub fn note_receipts(edit states: List<StreamState>, receipts: [Receipt]) {
+  claim states.size == old states.size and receipts.size <= states.size
+  claim every i, state in states {
+    state == after_receipt((old states)[i], receipts.get(i) else Receipt {})
+  }
+
+  for channel, receipt in receipts { states[channel].note_receipt(receipt) }
+}
+
 pub fn StreamState.closing_notice(self) -> Segment? {
   Segment { start: try @end, bytes: [], is_last: true }
 }

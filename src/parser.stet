@@ -1,8 +1,8 @@
 // Reads the text of a script, whose format is in README.md.
 import ./channels { Kind, Terms }
 import ./ledger { Side }
-import ./protocol { RelayId, SessionId }
-import ./script { Action, ChannelPlan, Condition, Event, Payload, Script, SessionPlan, StreamId }
+import ./protocol { RelayId, SessionId, StreamId }
+import ./script { Action, ChannelPlan, Condition, Event, Payload, Script, SessionPlan }
 import ./words { Mistake, expected }
 
 pub data ScriptError { line: Int, message: Text }

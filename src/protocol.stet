@@ -6,6 +6,7 @@ import ./stream { Receipt }
 
 pub type RelayId = Size
 pub type SessionId = Size
+pub data StreamId { session: SessionId, channel: Size, sender: Side }
 
 // Which relay carries a session. Each change of relay makes a later route, and an endpoint follows
 // the latest that it has heard of. So if two relays claim a session, both ends choose the same one.

@@ -2,9 +2,9 @@
 // to `out`. It keeps nothing through a crash.
 part drain
 
-import ./ledger { Ledger, Side }
+import ./ledger { Ledger, Side, StreamState, note_receipts }
 import ./protocol {
-  Leg, Offer, Packet, RelayId, Route, SessionId, Timing, ToPeer, ToRelay, Traffic,
+  Leg, Offer, Packet, RelayId, Route, SessionId, StreamId, Timing, ToPeer, ToRelay, Traffic,
 }
 
 // How quickly a session's past traffic stops counting against its being quiet.
@@ -50,6 +50,31 @@ pub fn Relay.session_count(self) -> Size { @sessions.size }
 
 pub fn Relay.route_of(self, id: SessionId) -> Route? { @sessions.get(id)?.route }
 
+// What it knows of one stream, which is nothing if it doesn't carry the session.
+pub spec fn Relay.state_of(self, stream: StreamId) -> StreamState {
+  match @sessions.get(stream.session) {
+    some(session) => session.ledger.state_of(stream.sender, stream.channel)
+    none => StreamState {}
+  }
+}
+
+// Whether the packet has no traffic, and any ledger in it is this relay's own for that session.
+pub spec fn Relay.vouches_for(self, packet: Packet) -> Bool {
+  match packet {
+    :to_end(leg, :resume(ledger)) =>
+      @sessions.get(leg.session) is some(held) and held.ledger == ledger
+    :to_peer(_, _, :offer(offer)) =>
+      @sessions.get(offer.session) is some(held) and held.ledger == offer.ledger
+    :to_end(_, :pause) | :to_peer(_, _, _) => true
+    else => false
+  }
+}
+
+// Whether it has the same sessions as `before`, with the same ledgers.
+pub spec fn Relay.has_ledgers_of(self, before: Relay) -> Bool {
+  every id: SessionId { @sessions.get(id)?.ledger == before.sessions.get(id)?.ledger }
+}
+
 // Starts to carry a session, unless it already does so on this route or a later one, or it's
 // draining.
 pub fn Relay.adopt(edit self, now: Duration, id: SessionId, route: Route, ledger: Ledger) {
@@ -74,7 +99,49 @@ fn Session.reroute(edit self, now: Duration, route: Route) {
   @resume_due_at = [now, now]
 }
 
+// A stream's state once traffic has come by `leg`. Chunks count if they're from its sender, and
+// receipts if they're from its receiver.
+pub spec fn after_traffic(
+  state: StreamState,
+  stream: StreamId,
+  leg: Leg,
+  traffic: Traffic,
+) -> StreamState {
+  if leg.session != stream.session { return state }
+  var next = state
+  match traffic {
+    :chunk(chunk) => if leg.side == stream.sender and chunk.channel == stream.channel {
+      next.note_segment(chunk.segment)
+    }
+    :receipts(receipts) => if leg.side != stream.sender
+        and receipts.get(stream.channel) is some(receipt) {
+      next.note_receipt(receipt)
+    }
+  }
+
+  next
+}
+
 pub fn Relay.receive(edit self, now: Duration, leg: Leg, message: ToRelay, edit out: List<Packet>) {
+  // Traffic on the route in use is passed as it is to the other end. Nothing else is sent.
+  claim if message is :traffic(traffic) and (old self).route_of(leg.session) == leg.route {
+    out == old out + [Packet.to_end(Leg { ..leg, side: leg.side.other() }, :traffic(traffic))]
+  } else {
+    out == old out
+  }
+
+  // A stream's state changes only by traffic of its own, or by being forgotten.
+  claim every stream: StreamId {
+    before = (old self).state_of(stream)
+    match message {
+      :traffic(traffic) if (old self).route_of(leg.session) == leg.route =>
+        @state_of(stream) == after_traffic(before, stream, leg, traffic)
+      :superseded if stream.session == leg.session =>
+        @state_of(stream) == before or not @sessions.has(leg.session)
+      else => @state_of(stream) == before
+    }
+  }
+
   // Only a join may name a route that isn't in use here. Anything else is a straggler.
   if message is not :join(_) and @route_of(leg.session) != leg.route { return }
 
@@ -87,6 +154,10 @@ pub fn Relay.receive(edit self, now: Duration, leg: Leg, message: ToRelay, edit 
 }
 
 fn Relay.forward(edit self, now: Duration, leg: Leg, traffic: Traffic, edit out: List<Packet>) {
+  claim every stream: StreamId {
+    @state_of(stream) == after_traffic((old self).state_of(stream), stream, leg, traffic)
+  }
+
   resume_due_at = now + @timing.timeout
   edit session = @session(leg.session)
   session.resume_due_at[Int(leg.side)] = resume_due_at
@@ -95,15 +166,18 @@ fn Relay.forward(edit self, now: Duration, leg: Leg, traffic: Traffic, edit out:
       session.ledger.sent_by(leg.side)[chunk.channel].note_segment(chunk.segment)
       session.recent_bytes += chunk.segment.bytes.size
     }
-    :receipts(receipts) => for channel, receipt in receipts {
-      session.ledger.sent_by(leg.side.other())[channel].note_receipt(receipt)
-    }
+    :receipts(receipts) => note_receipts(edit session.ledger.sent_by(leg.side.other()), receipts)
   }
 
   out.push(:to_end(Leg { ..leg, side: leg.side.other() }, :traffic(traffic)))
 }
 
 pub fn Relay.tick(edit self, now: Duration, edit out: List<Packet>) {
+  // It hands over the ledger that it has for each session, and changes none.
+  claim @has_ledgers_of(old self)
+  claim (old out).is_prefix_of(out)
+  claim every i in old out.size..out.size { @vouches_for(out[i]) }
+
   if now >= @halving_due_at {
     for _, edit session in @sessions { session.recent_bytes /= 2 }
     @halving_due_at = now + half_life
@@ -115,6 +189,10 @@ pub fn Relay.tick(edit self, now: Duration, edit out: List<Packet>) {
 
 // A silent end has either missed its `resume`, or moved on, and then it answers `superseded`.
 fn Relay.remind_silent_ends(edit self, now: Duration, edit out: List<Packet>) {
+  claim @has_ledgers_of(old self)
+  claim (old out).is_prefix_of(out)
+  claim every i in old out.size..out.size { @vouches_for(out[i]) }
+
   for id, edit session in @sessions {
     for side in Side.all {
       if now < session.resume_due_at[Int(side)] { continue }

@@ -1,8 +1,7 @@
 // A script: the relays, the sessions, and what happens to them when.
 import ./channels { Terms }
-import ./ledger { Side }
 import ./network { Weather }
-import ./protocol { RelayId, SessionId }
+import ./protocol { RelayId, StreamId }
 
 pub data Script {
   weather: Weather = Weather {},
@@ -14,7 +13,6 @@ pub data Script {
 
 pub data SessionPlan { name: Text, relay: RelayId, channels: List<ChannelPlan> = [] }
 pub data ChannelPlan { name: Text, terms: Terms }
-pub data StreamId { session: SessionId, channel: Size, sender: Side }
 pub data Event { at: Duration, line: Int, action: Action }
 
 pub type Action = send(StreamId, Payload) | close(StreamId) | begin(Condition) | end(Condition)

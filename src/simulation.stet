@@ -6,8 +6,8 @@ import ./ledger { Ledger, Side }
 import ./machine { Drain, Machine }
 import ./network { Network }
 import ./pauses { Cause, Pause, Stopwatch }
-import ./protocol { Packet, Route, SessionId, Timing }
-import ./script { Action, Condition, Script, StreamId }
+import ./protocol { Packet, Route, SessionId, StreamId, Timing }
+import ./script { Action, Condition, Script }
 import ./tally { Tally }
 
 // After the last event, a run is given up if this many timeouts pass with no progress.
