@@ -3,7 +3,7 @@
 import ./channels { Channel, Channels, Terms }
 import ./ledger { Ledger, Side }
 import ./protocol { Leg, Packet, Route, SessionId, Timing, ToEnd, ToRelay, Traffic }
-import ./receiver { Delivery }
+import ./receiver { Delivery, Receiver }
 import ./sender { Sender }
 import ./stream { Receipt, Segment }
 
@@ -41,7 +41,17 @@ pub fn Endpoint.new(config: Config, leg: Leg, terms: [Terms]) -> Endpoint {
   }
 }
 
-pub fn Endpoint.sender(self, channel: Size) -> read Sender { @channels.all[channel].sender }
+pub fn Endpoint.sender(self, channel: Size) -> read Sender {
+  require channel < @channels.all.size
+
+  @channels.all[channel].sender
+}
+
+pub fn Endpoint.receiver(self, channel: Size) -> read Receiver {
+  require channel < @channels.all.size
+
+  @channels.all[channel].receiver
+}
 
 pub fn Endpoint.write(edit self, channel: Size, bytes: [u8]) {
   @channels.all[channel].sender.write(bytes)

@@ -72,6 +72,13 @@ pub fn Receiver.accept(edit self, segment: Segment) {
 // Gives the application all that has arrived in order.
 pub fn Receiver.read(edit self) -> Delivery {
   claim result.bytes.size == old (@received - @consumed)
+  claim every i, byte in result.bytes { (old @slots)[i] == byte }
+  claim @slots.items() == (old @slots.items())[result.bytes.size..]
+  claim @consumed == @received
+    and @received == old @received
+    and @window == old @window
+    and @end == old @end
+  claim @is_closed == (old @is_closed or result.closes)
   claim result.closes == (@end == @received and not old @is_closed)
 
   bytes =

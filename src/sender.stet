@@ -24,6 +24,7 @@ pub fn Sender.unsent(self) -> Int { @written() - @sent }
 
 pub fn Sender.write(edit self, bytes: [u8]) {
   require @closing is :open
+  claim @kept.items() == old @kept.items() + bytes
 
   for byte in bytes { @kept.push_back(byte) }
 }
