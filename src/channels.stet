@@ -40,6 +40,11 @@ pub spec fn has_keystroke(channel: Channel, from: Int) -> Bool {
   channel.kind is :keys and from < channel.sender.written() and from < channel.sender.limit
 }
 
+// Whether no keys channel has anything that it could send now.
+pub spec fn Channels.has_sent_its_keys(self) -> Bool {
+  every channel in @all { channel.kind is :bulk or not channel.sender.is_ready() }
+}
+
 // Whether it has learned nothing since `before` but a receipt for the stream that it sends, and a
 // segment of the one that it receives.
 pub spec fn Channel.follows(self, before: Channel, receipt: Receipt, segment: Segment) -> Bool {
@@ -60,6 +65,10 @@ pub fn Channels.send(edit self, max_bytes: Size) -> Chunk? {
   // Bulk is never sent while a keystroke could be.
   claim if result is some(chunk) and (old @all)[chunk.channel].kind is :bulk {
     every channel in old @all { not has_keystroke(channel, channel.sender.next) }
+  }
+
+  claim if result is some(chunk) and (old @all)[chunk.channel].kind is :bulk {
+    (old self).has_sent_its_keys()
   }
 
   // A channel that's blocked doesn't hold up the others.

@@ -1,6 +1,6 @@
 // The rules that a client or a host follows. Like a relay, it's given the time and its packets, and
 // adds those that it sends to `out`.
-import ./channels { Channel, Channels, Terms }
+import ./channels { Channels, Kind, Terms }
 import ./ledger { Ledger, Side }
 import ./protocol { Leg, Packet, Route, SessionId, Timing, ToEnd, ToRelay, Traffic }
 import ./receiver { Delivery, Receiver }
@@ -105,6 +105,20 @@ pub fn Endpoint.receive(
     }
   }
 
+  // It follows the latest route that it has heard of. A `pause` stops it, and only a `resume` on a
+  // later route starts it again, from the first byte that isn't acknowledged.
+  claim match message {
+    :pause if route >= old @route => @route == route and @is_paused
+    :resume(_) if route > old @route => @route == route
+      and not @is_paused
+      and every channel in @channels.all { channel.sender.next == channel.sender.acknowledged }
+    else => @route == old @route
+      and @is_paused == old @is_paused
+      and every i, channel in @channels.all {
+        channel.sender.next == max((old @channels.all)[i].sender.next, channel.sender.acknowledged)
+      }
+  }
+
   claim out == old out or out == old out + [@packet(route, :superseded)]
 
   match message {
@@ -171,10 +185,49 @@ pub spec fn Endpoint.vouches_for(self, packet: Packet) -> Bool {
   }
 }
 
+pub spec fn Endpoint.is_sending(self, kind: Kind, packet: Packet) -> Bool {
+  packet.chunk() is some(chunk) and @channels.all.get(chunk.channel)?.kind == kind
+}
+
+// Whether any bulk in `out[from..]` comes after all the keystrokes there, and leaves none waiting.
+pub spec fn Endpoint.puts_keys_first(self, out: [Packet], from: Size) -> Bool {
+  every i in from..out.size {
+    if @is_sending(:bulk, out[i]) {
+      @channels.has_sent_its_keys()
+        and every later in i..out.size { not @is_sending(:keys, out[later]) }
+    }
+  }
+}
+
+// Whether each byte that a sender has passed since `before` is in `out[from..]`.
+pub spec fn Endpoint.skips_nothing(self, before: Channels, out: [Packet], from: Size) -> Bool {
+  @channels.all.size == before.all.size and every channel in 0..before.all.size {
+    every offset in before.all[channel].sender.next..@channels.all[channel].sender.next {
+      any i in from..out.size { out[i].carries(@route, channel, offset) }
+    }
+  }
+}
+
+spec fn bytes_in(packets: [Packet]) -> Int {
+  packets.sum(packet => packet.chunk()?.segment.bytes.size else 0)
+}
+
 pub fn Endpoint.tick(edit self, now: Duration, edit out: List<Packet>) {
   claim every i, channel in @channels.all { channel.has_only_sent((old @channels.all)[i]) }
   claim (old out).is_prefix_of(out)
   claim every i in old out.size..out.size { @vouches_for(out[i]) }
+
+  // A paused end sends no chunk.
+  claim if @is_paused {
+    every i in old out.size..out.size { out[i].chunk() is none }
+  }
+
+  // Any other sends its whole rate or all that it can, with keystrokes before bulk.
+  claim @is_paused
+    or bytes_in(out[old out.size..]) == @config.rate
+    or every channel in @channels.all { not channel.sender.is_ready() }
+  claim @puts_keys_first(out, old out.size)
+  claim @skips_nothing(old @channels, out, old out.size)
 
   if now >= @receipts_due_at {
     out.push(@packet(@route, :traffic(:receipts(@channels.receipts()))))
@@ -195,6 +248,10 @@ fn Endpoint.send_chunks(edit self, edit out: List<Packet>) {
   claim every i, channel in @channels.all { channel.has_only_sent((old @channels.all)[i]) }
   claim (old out).is_prefix_of(out)
   claim every i in old out.size..out.size { @vouches_for(out[i]) }
+  claim bytes_in(out[old out.size..]) == @config.rate
+    or every channel in @channels.all { not channel.sender.is_ready() }
+  claim @puts_keys_first(out, old out.size)
+  claim @skips_nothing(old @channels, out, old out.size)
 
   var budget = @config.rate
   while budget > 0 and @channels.send(min(budget, max_segment_bytes)) is some(chunk) {
@@ -202,6 +259,9 @@ fn Endpoint.send_chunks(edit self, edit out: List<Packet>) {
     invariant every i, channel in @channels.all { channel.has_only_sent((old @channels.all)[i]) }
     invariant (old out).is_prefix_of(out)
     invariant every i in old out.size..out.size { @vouches_for(out[i]) }
+    invariant bytes_in(out[old out.size..]) + budget == @config.rate
+    invariant @puts_keys_first(out, old out.size)
+    invariant @skips_nothing(old @channels, out, old out.size)
 
     budget -= chunk.segment.bytes.size
     out.push(@packet(@route, :traffic(:chunk(chunk))))

@@ -50,6 +50,19 @@ pub type Packet =
   | to_end(Leg, ToEnd)
   | to_peer(from: RelayId, to: RelayId, ToPeer)
 
+// The chunk that an end is sending in the packet, if any.
+pub spec fn Packet.chunk(self) -> Chunk? {
+  if self is :to_relay(_, :traffic(:chunk(chunk))) { chunk } else { none }
+}
+
+// Whether an end is sending, by that route, the byte at `offset` in its channel.
+pub spec fn Packet.carries(self, route: Route, channel: Int, offset: Int) -> Bool {
+  :to_relay(leg, :traffic(:chunk(chunk))) = self else return false
+  leg.route == route
+    and chunk.channel == channel
+    and chunk.segment.start <= offset < chunk.segment.start + chunk.segment.bytes.size
+}
+
 // Every timer is derived from one timeout, which outlasts a round trip between the two ends.
 pub data Timing { timeout: Duration }
 

@@ -1,0 +1,52 @@
+// A proof that a real endpoint sends waiting keystrokes before bulk, across any pauses and resumes
+// and whatever it's told. The command doesn't run this module.
+import ./channels { Terms }
+import ./endpoint { Config, Endpoint }
+import ./protocol { Leg, Packet, Route, ToEnd }
+
+// An endpoint, and every packet that it has sent. Each method is one thing that can happen to it.
+pub type Wiretap { end: Endpoint, wire: List<Packet> = [] }
+  // What a running end takes as sent has really gone out on its present route.
+  claim if not @end.is_paused {
+    every index, channel in @end.channels.all {
+      every offset in channel.sender.acknowledged..channel.sender.next {
+        any i in 0..@wire.size { @wire[i].carries(@end.route, index, offset) }
+      }
+    }
+  }
+
+pub fn Wiretap.new(config: Config, leg: Leg, terms: [Terms]) -> Wiretap {
+  Wiretap { end: Endpoint(config, leg, terms) }
+}
+
+pub fn Wiretap.write(edit self, channel: Size, bytes: [u8]) { @end.write(channel, bytes) }
+
+pub fn Wiretap.close(edit self, channel: Size) { @end.close(channel) }
+
+pub fn Wiretap.read(edit self, now: Duration, channel: Size) { _ = @end.read(now, channel) }
+
+pub fn Wiretap.receive(edit self, now: Duration, route: Route, message: ToEnd) {
+  @end.receive(now, route, message, edit @wire)
+}
+
+pub fn Wiretap.tick(edit self, now: Duration) {
+  // Before any bulk goes out, each keystroke that's within its limit has been acknowledged, or has
+  // gone out on the same route. One that was sent only before a resume doesn't count.
+  claim every bulk in old @wire.size..@wire.size {
+    if @wire[bulk] is :to_relay(leg, :traffic(:chunk(chunk)))
+        and @end.channels.all[chunk.channel].kind is :bulk {
+      every index, channel in @end.channels.all {
+        if channel.kind is :keys {
+          every offset in channel.sender.acknowledged..min(
+            channel.sender.written(),
+            channel.sender.limit,
+          ) {
+            any i in 0..bulk { @wire[i].carries(leg.route, index, offset) }
+          }
+        }
+      }
+    }
+  }
+
+  @end.tick(now, edit @wire)
+}
