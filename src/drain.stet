@@ -34,8 +34,69 @@ fn Move.has_settled(self, ledger: Ledger) -> Bool {
   true
 }
 
+// Whether some peer has said lately that it can take sessions.
+spec fn Relay.has_live_peer(self, now: Duration) -> Bool {
+  any _, peer in @peers { now - peer.heard_at < @timing.peer_timeout() }
+}
+
+spec fn Relay.is_quietest(self, id: SessionId) -> Bool {
+  @sessions.get(id) is some(chosen)
+    and every _, other in @sessions { chosen.recent_bytes <= other.recent_bytes }
+}
+
+// The session that's in the middle of a move.
+spec fn Relay.moving(self) -> SessionId? {
+  move = @move else return none
+  if @route_of(move.session) == move.leaving { move.session } else { none }
+}
+
+// Whether the packet pauses or offers no session but `moving`.
+spec fn disturbs_only(moving: SessionId?, packet: Packet) -> Bool {
+  match packet {
+    :to_end(leg, :pause) => moving == leg.session
+    :to_peer(_, _, :offer(offer)) => moving == offer.session
+    else => true
+  }
+}
+
+spec fn has_pause(out: [Packet], from: Size, leg: Leg) -> Bool {
+  any i in from..out.size { out[i] is :to_end(to, :pause) and to == leg }
+}
+
+// Whether a tick since `before`, which sent `out[from..]`, has kept the order of a drain. A move
+// goes on until its deadline. The next starts as soon as there's a peer to take a session, by
+// pausing both ends of the quietest.
+spec fn Relay.drains_in_order(
+  self,
+  before: Relay,
+  now: Duration,
+  out: [Packet],
+  from: Size,
+) -> Bool {
+  if before.move is some(move) and before.moving() == move.session {
+    return @moving() == move.session or (@move is none and now >= move.deadline)
+  }
+
+  if not before.is_draining or before.sessions.is_empty() or not before.has_live_peer(now) {
+    return @move is none
+  }
+
+  @move is some(move)
+    and @moving() == move.session
+    and @is_quietest(move.session)
+    and has_pause(out, from, Leg { session: move.session, side: :client, route: move.leaving })
+    and has_pause(out, from, Leg { session: move.session, side: :host, route: move.leaving })
+}
+
+// It's false only if the timeout is zero, or the clock is at the end of a Duration's range.
+spec fn Relay.can_time_out(self, now: Duration) -> Bool {
+  now + @timing.peer_timeout() > now and now + @timing.timeout > now
+}
+
 fn Relay.drain(edit self, now: Duration, edit out: List<Packet>) {
-  claim @has_ledgers_of(old self)
+  claim if @can_time_out(now) { @drains_in_order(old self, now, out, old out.size) }
+  claim every i in old out.size..out.size { disturbs_only(@moving(), out[i]) }
+  claim @has_ledgers_of(old self) and @has_counts_of(old self)
   claim (old out).is_prefix_of(out)
   claim every i in old out.size..out.size { @vouches_for(out[i]) }
 
@@ -51,6 +112,9 @@ fn Relay.drain(edit self, now: Duration, edit out: List<Packet>) {
 }
 
 fn Relay.poll_peers(edit self, now: Duration, edit out: List<Packet>) {
+  claim (old out).is_prefix_of(out)
+  claim every i in old out.size..out.size { out[i] is :to_peer(_, _, :poll) }
+
   if now < @poll_due_at { return }
   @poll_due_at = now + @timing.heartbeat()
   for peer in 0..@relay_count {
@@ -60,10 +124,10 @@ fn Relay.poll_peers(edit self, now: Duration, edit out: List<Packet>) {
 
 fn Relay.plan_move(self, now: Duration) -> Move? {
   // No session here is quieter than the one that moves.
-  claim if result is some(move) {
-    @sessions.get(move.session) is some(chosen)
-      and every _, other in @sessions { chosen.recent_bytes <= other.recent_bytes }
-  }
+  claim if result is some(move) { @is_quietest(move.session) }
+
+  // There's a move whenever there's a session, and a peer to take it.
+  claim (result is not none) == (not @sessions.is_empty() and @has_live_peer(now))
 
   peer = try @least_loaded_peer(now)
   session = try @sessions.keys().min_by(id => @session(id).recent_bytes)
@@ -100,6 +164,20 @@ fn Relay.advance(edit self, now: Duration, take move: Move, edit out: List<Packe
 }
 
 fn Relay.announce(self, move: Move, edit out: List<Packet>) {
+  claim (old out).is_prefix_of(out)
+  claim every i in old out.size..out.size {
+    @vouches_for(out[i]) and disturbs_only(move.session, out[i])
+  }
+
+  claim if move.stage is :settling {
+    has_pause(out, old out.size, Leg { session: move.session, side: :client, route: move.leaving })
+      and has_pause(out, old out.size, Leg {
+        session: move.session,
+        side: :host,
+        route: move.leaving,
+      })
+  }
+
   match move.stage {
     :settling => for side in Side.all {
       out.push(:to_end(Leg { session: move.session, side, route: move.leaving }, :pause))
@@ -133,10 +211,13 @@ pub fn Relay.receive_from_peer(
   message: ToPeer,
   edit out: List<Packet>,
 ) {
-  // A session's ledger is kept, dropped, or replaced by the one that's offered for that session.
+  // A session's ledger and count are kept, dropped, or replaced by those offered for that session.
   claim every id, session in @sessions {
-    (old @sessions).get(id)?.ledger == session.ledger
-      or (message is :offer(offer) and offer.session == id and offer.ledger == session.ledger)
+    kept = (session.ledger, session.recent_bytes)
+    ((old @sessions).get(id) is some(before) and kept == (before.ledger, before.recent_bytes))
+      or (message is :offer(offer)
+        and offer.session == id
+        and kept == (offer.ledger, offer.recent_bytes))
   }
 
   claim (old out).is_prefix_of(out)

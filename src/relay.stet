@@ -58,13 +58,15 @@ pub spec fn Relay.state_of(self, stream: StreamId) -> StreamState {
   }
 }
 
-// Whether the packet has no traffic, and any ledger in it is this relay's own for that session.
+// Whether the packet has no traffic, and any ledger or count in it is this relay's own for that
+// session.
 pub spec fn Relay.vouches_for(self, packet: Packet) -> Bool {
   match packet {
     :to_end(leg, :resume(ledger)) =>
       @sessions.get(leg.session) is some(held) and held.ledger == ledger
-    :to_peer(_, _, :offer(offer)) =>
-      @sessions.get(offer.session) is some(held) and held.ledger == offer.ledger
+    :to_peer(_, _, :offer(offer)) => @sessions.get(offer.session) is some(held)
+      and held.ledger == offer.ledger
+      and held.recent_bytes == offer.recent_bytes
     :to_end(_, :pause) | :to_peer(_, _, _) => true
     else => false
   }
@@ -73,6 +75,12 @@ pub spec fn Relay.vouches_for(self, packet: Packet) -> Bool {
 // Whether it has the same sessions as `before`, with the same ledgers.
 pub spec fn Relay.has_ledgers_of(self, before: Relay) -> Bool {
   every id: SessionId { @sessions.get(id)?.ledger == before.sessions.get(id)?.ledger }
+}
+
+spec fn Relay.has_counts_of(self, before: Relay) -> Bool {
+  every id: SessionId {
+    @sessions.get(id)?.recent_bytes == before.sessions.get(id)?.recent_bytes
+  }
 }
 
 // Starts to carry a session, unless it already does so on this route or a later one, or it's
@@ -142,6 +150,17 @@ pub fn Relay.receive(edit self, now: Duration, leg: Leg, message: ToRelay, edit 
     }
   }
 
+  // Each chunk that's forwarded adds its size to its own session's count, and nothing else does.
+  claim every id, session in @sessions {
+    before = (old @sessions).get(id)
+    session.recent_bytes
+      == (before?.recent_bytes else 0) + match message {
+        :traffic(:chunk(chunk)) if id == leg.session and before?.route == leg.route =>
+          chunk.segment.bytes.size
+        else => 0
+      }
+  }
+
   // Only a join may name a route that isn't in use here. Anything else is a straggler.
   if message is not :join(_) and @route_of(leg.session) != leg.route { return }
 
@@ -178,6 +197,18 @@ pub fn Relay.tick(edit self, now: Duration, edit out: List<Packet>) {
   claim (old out).is_prefix_of(out)
   claim every i in old out.size..out.size { @vouches_for(out[i]) }
 
+  // Every count is halved once in 500 ms.
+  spec is_halving = now >= old @halving_due_at
+  claim @halving_due_at == if is_halving { now + 500ms } else { old @halving_due_at }
+  claim every id, session in @sessions {
+    before = (old @sessions)[id].recent_bytes
+    session.recent_bytes == if is_halving { before / 2 } else { before }
+  }
+
+  // Sessions move one at a time, quietest first, and no other is paused or offered.
+  claim if @can_time_out(now) { @drains_in_order(old self, now, out, old out.size) }
+  claim every i in old out.size..out.size { disturbs_only(@moving(), out[i]) }
+
   if now >= @halving_due_at {
     for _, edit session in @sessions { session.recent_bytes /= 2 }
     @halving_due_at = now + half_life
@@ -189,7 +220,9 @@ pub fn Relay.tick(edit self, now: Duration, edit out: List<Packet>) {
 
 // A silent end has either missed its `resume`, or moved on, and then it answers `superseded`.
 fn Relay.remind_silent_ends(edit self, now: Duration, edit out: List<Packet>) {
-  claim @has_ledgers_of(old self)
+  claim @has_ledgers_of(old self) and @has_counts_of(old self)
+  claim every id, session in @sessions { session.route == (old @sessions)[id].route }
+  claim every i in old out.size..out.size { out[i] is :to_end(_, :resume(_)) }
   claim (old out).is_prefix_of(out)
   claim every i in old out.size..out.size { @vouches_for(out[i]) }
 
