@@ -1,7 +1,7 @@
 // Plays generated scripts, in which several sessions and relays act at once on a bad network. Every
 // fault is temporary, so every run has to succeed.
 import random
-import ./stories { Millis, Percent, RelayCount, Scale, Story }
+import ./stories { Millis, Percent, RelayCount, Scale, Story, hop_time }
 
 test "every stream survives drains, crashes and isolations on a bad network" (
   seed: Int,
@@ -42,6 +42,67 @@ test "all relays but one drain fully, and resend nothing unless packets are lost
     if loss is none {
       expect outcome.streams.sum(((_, tally)) => tally.resent) == 0
       expect outcome.pauses.all(pause => pause.cause is :drain)
+    }
+  }
+}
+
+// Bytes of the script that reach a relay at one time.
+data Burst { arrives_at: Duration, size: Int }
+
+// A session's quietness as NOTES.md defines it, worked out from the script alone.
+fn recent_bytes(bursts: [Burst], now: Duration) -> Int {
+  var count = 0, from = -1ms
+  for halvings in 0..=now.ms() / 500 {
+    to = 500ms * halvings
+    count = (count + bytes_between(bursts, from, to)) / 2
+    from = to
+  }
+
+  count + bytes_between(bursts, from, now)
+}
+
+fn bytes_between(bursts: [Burst], after: Duration, until: Duration) -> Int {
+  bursts.filter(burst => after < burst.arrives_at <= until).sum(burst => burst.size)
+}
+
+// The windows and the rate are so wide that each burst leaves when the script says.
+test "each session that a drain moves is the quietest left, by the traffic that was scripted" (
+  seed: Int,
+  peers: RelayCount,
+  delay: Millis,
+) {
+  set_time_limit(120s)
+  var rng = random.new(seed), story = Story(peers + 1), traffic = List<List<Burst>>()
+  hop = hop_time(delay)
+  story.add("network delay {delay}ms rate 1M")
+  for session in 0..rng.between(2, 6) {
+    story.add("session s{session} on r0")
+    var bursts = List<Burst>()
+    for kind in ["keys", "bulk"] {
+      story.add("channel s{session}/{kind} {kind} window 1M")
+      for direction in ["up", "down"] {
+        sends = List.filled_by(rng.below(4), _ => (rng.below(1800), rng.below(2000)))
+        for (at, size) in sends {
+          story.add("at {at}ms send s{session}/{kind} {direction} {size}")
+          bursts.push(Burst { arrives_at: 1ms * at + hop, size })
+        }
+
+        story.sizes.push(sends.sum(send => send.1))
+      }
+    }
+
+    traffic.push(bursts)
+  }
+
+  story.add("at {rng.below(1800)}ms drain r0")
+  moves = story.play(seed).pauses
+  expect moves.map(move => move.session).sorted() == List.filled_by(traffic.size, id => id)
+  for index, move in moves {
+    chosen_at = move.start - hop
+    counts = moves[index..].map(left => recent_bytes(traffic[left.session], chosen_at))
+    expect counts.first() == counts.min()
+    if index > 0 {
+      expect moves[index - 1].resumed is some(end) and end.at <= chosen_at
     }
   }
 }

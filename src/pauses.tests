@@ -4,7 +4,7 @@ import random
 import ./parser
 import ./script { Condition, Script }
 import ./simulation { Outcome }
-import ./stories { Millis, Percent, RelayCount, Story }
+import ./stories { Millis, Percent, RelayCount, Story, hop_time }
 
 fn Outcome.pauses_of(self, session: SessionId) -> List<Pause> {
   @pauses.filter(pause => pause.session == session)
@@ -104,9 +104,6 @@ test "on a calm network, traffic is held up in the reported pauses and at no oth
     }
   }
 }
-
-// A packet with no delay still waits for the next tick.
-fn hop_time(delay: Millis) -> Duration { 1ms * max(delay, 1) }
 
 // Plays one lasting event on r0, and returns the lengths of the pauses. Each session on r0 has to
 // pause once and leave, and no other may pause.

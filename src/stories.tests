@@ -7,6 +7,9 @@ pub type Percent = Int where 0 <= it <= 40
 pub type Millis = Int where 0 <= it <= 15
 pub type RelayCount = Int where 1 <= it <= 6
 
+// A packet with no delay still waits for the next tick.
+pub fn hop_time(delay: Millis) -> Duration { 1ms * max(delay, 1) }
+
 // Small windows are full much of the time, and large ones hold several whole segments.
 pub type Scale = small | large
 
