@@ -41,6 +41,8 @@ pub fn Relay.new(id: RelayId, relay_count: Size, timing: Timing) -> Relay {
 
 // What's left after a crash: just the relay's settings.
 pub fn Relay.restarted(self) -> Relay {
+  claim result.sessions.is_empty() and result.is_draining == @is_draining
+
   Relay { id: @id, relay_count: @relay_count, timing: @timing, is_draining: @is_draining }
 }
 

@@ -1,4 +1,6 @@
 import ./parser
+import ./pauses { Resumption }
+import ./protocol { Leg, Offer, ToEnd }
 
 // One session on relay a, which sends a file for about 100 ms.
 const upload = """
@@ -163,4 +165,40 @@ test "a client that leaves a draining relay by itself isn't counted as moved" {
 test "a session that's taken back from a working peer is paused by the drain" {
   outcome = play("relays a b\nsession s on a\nat 0ms drain a\nat 55ms isolate a for 110ms")
   expect outcome.summary() == ["drain 0>1 30ms", "drain 1>0 0s", "drain 0>1 30ms"]
+}
+
+// Has relay b take the session by an offer, and returns the route that it has there.
+fn World.offer_to_b(edit self) -> Route {
+  route = Route { epoch: 1, relay: 1 }
+  var lost = List<Packet>()
+  offer = Offer { session: 0, route, ledger: Ledger(2), recent_bytes: 0 }
+  @deliver(:to_peer(0, 1, :offer(offer)), edit lost)
+  route
+}
+
+fn World.tell(edit self, side: Side, route: Route, message: ToEnd) {
+  var lost = List<Packet>()
+  @deliver(:to_end(Leg { session: 0, side, route }, message), edit lost)
+  @observe(0)
+  @now += 1ms
+}
+
+test "a pause lasts from when either end stops until both are on one relay" {
+  var world = World(parser.parse(upload), 1)
+  (first, second) = (each(Side.all), each(Side.all))
+  if each(true, false) { world.tell(first, Route { epoch: 0, relay: 0 }, :pause) }
+  route = world.offer_to_b()
+  world.tell(second, route, :resume(Ledger(2)))
+  resumed = Resumption { at: world.now, relay: 1 }
+  world.tell(second.other(), route, :resume(Ledger(2)))
+  expect world.stopwatches[0].pauses
+    == [Pause { session: 0, cause: :drain, start: 0ms, relay: 0, resumed }]
+}
+
+test "a join that comes after an offer of the same route isn't the cause of the pause" {
+  var world = World(parser.parse(upload), 1), lost = List<Packet>()
+  route = world.offer_to_b()
+  world.deliver(:to_relay(Leg { session: 0, side: :client, route }, :join(2)), edit lost)
+  world.tell(:client, route, :resume(Ledger(2)))
+  expect world.stopwatches[0].pauses.map(pause => pause.cause) == [:drain]
 }
