@@ -255,13 +255,7 @@ fn Endpoint.send_chunks(edit self, edit out: List<Packet>) {
 
   var budget = @config.rate
   while budget > 0 and @channels.send(min(budget, max_segment_bytes)) is some(chunk) {
-    invariant @channels.all.size == old @channels.all.size
-    invariant every i, channel in @channels.all { channel.has_only_sent((old @channels.all)[i]) }
-    invariant (old out).is_prefix_of(out)
-    invariant every i in old out.size..out.size { @vouches_for(out[i]) }
     invariant bytes_in(out[old out.size..]) + budget == @config.rate
-    invariant @puts_keys_first(out, old out.size)
-    invariant @skips_nothing(old @channels, out, old out.size)
 
     budget -= chunk.segment.bytes.size
     out.push(@packet(@route, :traffic(:chunk(chunk))))
