@@ -79,25 +79,53 @@ The nodes' rules are in src/relay.stet, src/drain.stet and src/endpoint.stet, an
 in src/protocol.stet. src/simulation.stet drives them.
 
 ## What's proved, and what's tested
-**Proved,** for one stream's sender, receiver and ledgers, under any loss, repeats, reordering, moves
-and crashes of relays (src/stream_proof.stet):
-- What's read is always the start of what was written, so no byte is changed, repeated or reordered.
+**Proved of each stream,** with the endpoints and relays that the command runs, under any loss,
+repeats, reordering, drains and crashes of relays (src/stream_proof.stet):
+- What's read is always the start of what was written, so no byte is changed, repeated, reordered or
+  taken from another stream.
 - The closing notice comes at most once, and only after a close and the last byte.
-- A sender is never allowed more than one window beyond what has been read.
+- A sender is never allowed more than one window beyond what has been read, however often it moves.
 - A sender forgets no byte that the receiver doesn't have.
 
-**Also proved:**
-- An endpoint never picks a bulk channel while a keystroke is waiting and within its limit. On
-  resuming, every byte that isn't acknowledged counts as waiting.
-- The session that a relay picks to move has the lowest count of recent bytes. Keeping that count is
-  only tested.
-- A draining relay never gains a session.
-- A run succeeds only if, on every stream, the bytes that its tally was shown as read equal those it
-  was shown as written. Feeding the tallies and printing the report are only tested.
+That proof wires the nodes together itself. It assumes that nobody forges a packet of the session,
+and that an end is handed only the packets addressed to it. The simulation's own wiring is only
+tested.
+
+**Proved of an endpoint,** whatever it's told (src/keystroke_proof.stet, src/endpoint.stet):
+- Before it sends any bulk, each keystroke that it holds and is allowed to send has been acknowledged
+  or has gone out on the same route. So after a resume, those that may be lost go first too.
+- A `pause` stops its chunks until there's a `resume` on a later route, unless it's already on one.
+- In each tick when it isn't paused, it sends its whole rate or all that's ready.
+
+**Proved of a relay** (src/relay.stet, src/drain.stet):
+- It passes traffic on a session's present route to the other end, unchanged.
+- A session's count of recent bytes grows by each chunk that's forwarded, is halved on a timer of
+  500 ms, and goes with it in an offer. After a crash, it starts again from 0.
+- If a draining relay has a session, no move under way and a recent answer from a peer, it pauses the
+  session with the lowest count in that tick. It pauses and offers only the one that it's moving.
+  That the move then ends is only tested.
+- A draining relay never gains a session, and still drains after a restart.
+
+**Proved of the verdict** (src/main.stet, src/tally.stet, src/pauses.stet):
+- A run exits with 0 only if each of its tallies is intact, and each recorded pause and drain has
+  ended.
+- A tally is intact only if the bytes that it was shown as read equal those it was shown as written.
+  If the stream was closed, it was shown one notice, after the close and the last byte, and
+  otherwise none.
+- A session's pauses add up to the time for which its stopwatch was told that it had stopped.
+
+Feeding the tallies and stopwatches, gathering their results and printing the report are only
+tested. None of these proofs says that the command can't panic.
 
 **Checked on every run,** by a tally that watches each stream from outside: the bytes, the closing
 notice, the sender's allowance, and that no bulk passed a waiting keystroke.
 
-**Only tested,** by examples and by generated scripts of drains, crashes and isolations with up to 40%
-loss: that each packet reaches the right stream, that everything does arrive in the end, that drains
-finish, that a drain resends nothing if no packet is lost, the lengths of pauses, and reading scripts.
+**Only tested,** by examples and by generated scripts of drains, crashes and isolations, with one to
+seven relays, windows from one byte to many segments and up to 40% loss:
+- Everything does arrive in the end, drains finish, and a drain resends nothing if no packet is lost.
+- Pauses follow on from each other, cover each outage of the session's relay, and name a cause that
+  the script bears out.
+- With no loss or jitter, traffic is held up in the reported pauses and at no other time. A drain
+  pauses a session once, for three to five hops, and a lost relay for about four timeouts. Sessions
+  move in the order that their scripted traffic gives.
+- Scripts are read as described above.
