@@ -92,18 +92,18 @@ and that an end is handed only the packets addressed to it. The simulation's own
 tested.
 
 **Proved of an endpoint,** whatever it's told (src/keystroke_proof.stet, src/endpoint.stet):
-- Before it sends any bulk, each keystroke that it holds and is allowed to send has been acknowledged
+- Before it sends any bulk, each keystroke that it has been given and may send has been acknowledged
   or has gone out on the same route. So after a resume, those that may be lost go first too.
-- A `pause` stops its chunks until there's a `resume` on a later route, unless it's already on one.
+- Once it's told to pause on its route, it sends no chunk until it's told to resume on a later one.
 - In each tick when it isn't paused, it sends its whole rate or all that's ready.
 
 **Proved of a relay** (src/relay.stet, src/drain.stet):
 - It passes traffic on a session's present route to the other end, unchanged.
 - A session's count of recent bytes grows by each chunk that's forwarded, is halved on a timer of
   500 ms, and goes with it in an offer. After a crash, it starts again from 0.
-- If a draining relay has a session, no move under way and a recent answer from a peer, it pauses the
-  session with the lowest count in that tick. It pauses and offers only the one that it's moving.
-  That the move then ends is only tested.
+- If a draining relay has a session, no move under way and a recent answer from a peer, its next tick
+  pauses the session with the lowest count. It pauses and offers only the one that it's moving. That
+  the move then ends is only tested.
 - A draining relay never gains a session, and still drains after a restart.
 
 **Proved of the verdict** (src/main.stet, src/tally.stet, src/pauses.stet):
@@ -125,7 +125,7 @@ seven relays, windows from one byte to many segments and up to 40% loss:
 - Everything does arrive in the end, drains finish, and a drain resends nothing if no packet is lost.
 - Pauses follow on from each other, cover each outage of the session's relay, and name a cause that
   the script bears out.
-- With no loss or jitter, traffic is held up in the reported pauses and at no other time. A drain
-  pauses a session once, for three to five hops, and a lost relay for about four timeouts. Sessions
-  move in the order that their scripted traffic gives.
+- With no loss or jitter, traffic that's sent in a reported pause waits for its end, and traffic
+  that meets none isn't delayed. A drain pauses a session once, for three to five hops, and a lost
+  relay for about four timeouts. Sessions move in the order that their scripted traffic gives.
 - Scripts are read as described above.
