@@ -49,6 +49,24 @@ test "a client passes over dead relays, and can return to one that has restarted
   expect outcome.is_success() and outcome.summary() == ["crash 0>0 329ms"]
 }
 
+// With this seed, only the host hears c's `resume`. Then c is gone, and the client hears b's, which
+// answers a join from 30 seconds before.
+test "a session finds a working relay after a long outage has left its ends on different routes" {
+  script = """
+    relays a b c
+    network loss 10%
+    session s on a
+    channel s/shell keys window 1K
+    at 0ms send s/shell up "ls"
+    at 0ms crash a
+    at 0ms crash c for 30s
+    at 251ms isolate b for 30s
+    at 30090ms crash c
+    """
+  outcome = play(script, seed: 310)
+  expect outcome.is_success() and outcome.ended_at < 32s
+}
+
 test "a session sits out a short isolation, and leaves in a long one" {
   short = play(upload + "at 50ms isolate a for 100ms")
   expect short.is_success() and short.summary() == ["isolation 0>0 100ms"]
