@@ -91,7 +91,7 @@ That proof wires the nodes together itself. It assumes that nobody forges a pack
 and that an end is handed only the packets addressed to it. The simulation's own wiring is only
 tested.
 
-**Proved of an endpoint,** whatever it's told (src/keystroke_proof.stet, src/endpoint.stet):
+**Proved of an endpoint,** whatever it's told (src/endpoint_proof.stet, src/endpoint.stet):
 - Before it sends any bulk, each keystroke that it has been given and may send has been acknowledged
   or has gone out on the same route. So after a resume, those that may be lost go first too.
 - Once it's told to pause on its route, it sends no chunk until it's told to resume on a later one.

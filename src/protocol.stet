@@ -55,6 +55,11 @@ pub spec fn Packet.chunk(self) -> Chunk? {
   if self is :to_relay(_, :traffic(:chunk(chunk))) { chunk } else { none }
 }
 
+// The route that an end is asking for in the packet, if any.
+pub spec fn Packet.join(self) -> Route? {
+  if self is :to_relay(leg, :join(_)) { leg.route } else { none }
+}
+
 // Whether an end is sending, by that route, the byte at `offset` in its channel.
 pub spec fn Packet.carries(self, route: Route, channel: Int, offset: Int) -> Bool {
   :to_relay(leg, :traffic(:chunk(chunk))) = self else return false

@@ -1,6 +1,8 @@
+import random
 import ./parser
 import ./pauses { Resumption }
 import ./protocol { Leg, Offer, ToEnd }
+import ./stories { Millis, RelayCount, Story }
 
 // One session on relay a, which sends a file for about 100 ms.
 const upload = """
@@ -219,4 +221,55 @@ test "a join that comes after an offer of the same route isn't the cause of the 
   world.deliver(:to_relay(Leg { session: 0, side: :client, route }, :join(2)), edit lost)
   world.tell(:client, route, :resume(Ledger(2)))
   expect world.stopwatches[0].pauses.map(pause => pause.cause) == [:drain]
+}
+
+// Runs for a while, and loses every packet that reaches one of the `deaf` ends.
+fn World.run_for(edit self, length: Duration, deaf: [Side]) {
+  for _ in 0..length.ms() {
+    var out = List<Packet>()
+    while @network.arrival(@now) is some(packet) {
+      if packet is :to_end(leg, _) and deaf.has(leg.side) { continue }
+      @deliver(packet, edit out)
+    }
+
+    for packet in take out { @network.send(@now, packet) }
+    @step()
+  }
+}
+
+// One search takes four timeouts of silence, and under one to join. It may need a second, if the
+// client first hears a relay that its host has left.
+test "however long any nodes were cut off, a session flows within ten timeouts of their return" (
+  seed: Int,
+  relay_count: RelayCount,
+  delay: Millis,
+) {
+  set_time_limit(120s)
+  var rng = random.new(seed), story = Story(relay_count)
+  story.add("network delay {delay}ms\nsession s on r0")
+  var world = World(parser.parse(story.script), seed)
+  timeout = world.timing.timeout
+  for _ in 0..20 {
+    var outages = List<Condition>()
+    for relay in 0..relay_count {
+      if rng.chance(0.6) {
+        outages.push(if rng.chance(0.2) { :crashed(relay) } else { :isolated(relay) })
+      }
+    }
+
+    length = 1ms * rng.below(timeout.ms() * if rng.chance(0.2) { 50 } else { 2 })
+    for outage in outages { world.apply(:begin(outage)) }
+    world.run_for(length, deaf: Side.all.filter(_ => rng.chance(0.5)))
+    for outage in outages { world.apply(:end(outage)) }
+
+    // Any one relay is enough.
+    var mended = copy world
+    survivor = rng.below(relay_count)
+    for relay in 0..relay_count {
+      if relay != survivor { mended.apply(:begin(:crashed(relay))) }
+    }
+
+    mended.run_for(timeout * 10, deaf: [])
+    expect mended.flowing_route(0)?.relay == survivor
+  }
 }

@@ -1,5 +1,5 @@
-// A proof that a real endpoint sends waiting keystrokes before bulk, across any pauses and resumes
-// and whatever it's told. The command doesn't run this module.
+// Proofs about all that a real endpoint sends, across any pauses and resumes and whatever it's
+// told. The command doesn't run this module.
 import ./channels { Terms }
 import ./endpoint { Config, Endpoint }
 import ./protocol { Leg, Packet, Route, ToEnd }
@@ -11,6 +11,15 @@ pub type Wiretap { end: Endpoint, wire: List<Packet> = [] }
     every index, channel in @end.channels.all {
       every offset in channel.sender.acknowledged..channel.sender.next {
         any i in 0..@wire.size { @wire[i].carries(@end.route, index, offset) }
+      }
+    }
+  }
+
+  // Each join outranks all those before it, any of which the host may be following.
+  claim every later in 0..@wire.size {
+    every earlier in 0..later {
+      if @wire[earlier].join() is some(first) and @wire[later].join() is some(second) {
+        first < second
       }
     }
   }
