@@ -25,6 +25,7 @@ pub type Endpoint {
   receipts_due_at: Duration = 0s,
   join_due_at: Duration,  // This is put off for as long as traffic arrives.
   join_attempts: Int = 0,
+  pub readonly asked_epoch: Int = 0,  // That of its last join, in this search or an earlier one.
 }
   claim every method {
     @session == old @session and @side == old @side and @channels.all.size == old @channels.all.size
@@ -229,6 +230,16 @@ pub fn Endpoint.tick(edit self, now: Duration, edit out: List<Packet>) {
   claim @puts_keys_first(out, old out.size)
   claim @skips_nothing(old @channels, out, old out.size)
 
+  // It sends at most one join, for a later epoch than any that it has followed or asked for.
+  claim @asked_epoch >= old @asked_epoch
+  claim every i in old out.size..out.size {
+    if out[i].join() is some(route) {
+      route.epoch == @asked_epoch
+        and route.epoch > max(old @asked_epoch, @route.epoch)
+        and every earlier in old out.size..i { out[earlier].join() is none }
+    }
+  }
+
   if now >= @receipts_due_at {
     out.push(@packet(@route, :traffic(:receipts(@channels.receipts()))))
     if @is_paused { out.push(@packet(@route, :paused(@channels.sent()))) }
@@ -252,6 +263,7 @@ fn Endpoint.send_chunks(edit self, edit out: List<Packet>) {
     or every channel in @channels.all { not channel.sender.is_ready() }
   claim @puts_keys_first(out, old out.size)
   claim @skips_nothing(old @channels, out, old out.size)
+  claim every i in old out.size..out.size { out[i].chunk() is not none }
 
   var budget = @config.rate
   while budget > 0 and @channels.send(min(budget, max_segment_bytes)) is some(chunk) {
@@ -271,9 +283,9 @@ fn Endpoint.ask_to_join(edit self, now: Duration, edit out: List<Packet>) {
   spread = @session % max(@config.relay_count - 1, 1)
   relay = (@route.relay + spread + @join_attempts) % @config.relay_count
 
-  // The epoch keeps rising, in case the host is following a route that the client never heard of.
-  route = Route { epoch: @route.epoch + @join_attempts, relay }
-  out.push(@packet(route, :join(@channels.all.size)))
+  // The host may be following any route that was ever asked for, and would refuse an earlier one.
+  @asked_epoch = max(@asked_epoch, @route.epoch) + 1
+  out.push(@packet(Route { epoch: @asked_epoch, relay }, :join(@channels.all.size)))
   @join_due_at = now + @config.timing.heartbeat()
 }
 

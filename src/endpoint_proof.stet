@@ -24,6 +24,10 @@ pub type Wiretap { end: Endpoint, wire: List<Packet> = [] }
     }
   }
 
+  claim every packet in @wire {
+    if packet.join() is some(route) { route.epoch <= @end.asked_epoch }
+  }
+
 pub fn Wiretap.new(config: Config, leg: Leg, terms: [Terms]) -> Wiretap {
   Wiretap { end: Endpoint(config, leg, terms) }
 }
