@@ -181,10 +181,17 @@ test "a client that leaves a draining relay by itself isn't counted as moved" {
   expect outcome.summary() == ["isolation 0>0 245ms", "silence 0>1 0s"]
 }
 
-// Relay a misses b's acceptance, gives the move up, and then has to make it again.
-test "a session that's taken back from a working peer is paused by the drain" {
+test "a relay that misses its peer's acceptance leaves the session with that peer" {
   outcome = play("relays a b\nsession s on a\nat 0ms drain a\nat 55ms isolate a for 110ms")
-  expect outcome.summary() == ["drain 0>1 30ms", "drain 1>0 0s", "drain 0>1 30ms"]
+  expect outcome.is_success() and outcome.summary() == ["drain 0>1 30ms"]
+}
+
+// Relay a's offer never gets out, so the client finds b by itself.
+test "a relay that was cut off in a move doesn't pull the session back, to go down with it" {
+  outcome = play(
+    "relays a b\nsession s on a\nat 0ms drain a\nat 35ms isolate a for 10s\nat 10070ms crash a"
+  )
+  expect outcome.is_success() and outcome.summary() == ["drain 0>1 250ms"]
 }
 
 // Has relay b take the session by an offer, and returns the route that it has there.
