@@ -222,6 +222,7 @@ pub fn Relay.receive_from_peer(
 
   claim (old out).is_prefix_of(out)
   claim every i in old out.size..out.size { @vouches_for(out[i]) }
+  claim (message is :offer(_) and not old @is_draining) or @takes_nothing_back(old self)
 
   match message {
     :poll => if not @is_draining { out.push(:to_peer(@id, from, :load(@sessions.size))) }

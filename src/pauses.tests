@@ -71,6 +71,40 @@ test "a session's pauses follow on from each other, cover its outages and have t
   }
 }
 
+// Whether the relay is draining for the whole time from `from` to `to`.
+fn Script.drains_throughout(self, relay: RelayId, from: Duration, to: Duration) -> Bool {
+  times = [from] + @events.map(event => event.at).filter(at => from < at <= to)
+  times.all(time => @has_spell(:draining(relay), time, time))
+}
+
+// A relay may have accepted a session up to a hop before its ends hear of that.
+test "with no loss, no session moves to a relay that's draining" (
+  seed: Int,
+  peers: RelayCount,
+  delay: Millis,
+  jitter: Millis,
+) {
+  set_time_limit(120s)
+  var rng = random.new(seed), story = Story(peers + 1)
+  hop = hop_time(delay) + 1ms * jitter
+  story.add("network repeat 10% delay {delay}ms jitter {jitter}ms")
+  story.add_sessions(edit rng, :small)
+  story.add_spells(edit rng)
+  for relay in 0..peers {
+    at = rng.below(300)
+    story.add("at {at}ms drain r{relay}")
+    story.add("at {at + rng.below(8 * hop.ms())}ms isolate r{relay} for {rng.below(1000)}ms")
+  }
+
+  script = parser.parse(story.script)
+  for pause in story.play(seed).pauses {
+    end = pause.ending()
+    if end.relay != pause.relay {
+      expect not script.drains_throughout(end.relay, pause.start - hop, end.at)
+    }
+  }
+}
+
 // A closing notice makes a good probe, since the outcome says when it came.
 test "on a calm network, traffic is held up in the reported pauses and at no other time" (
   seed: Int,

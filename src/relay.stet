@@ -85,6 +85,16 @@ spec fn Relay.has_counts_of(self, before: Relay) -> Bool {
   }
 }
 
+// Whether it can't have taken a session from another relay since `before`: any route of another's
+// that the ends would have preferred then, they still prefer.
+spec fn Relay.takes_nothing_back(self, before: Relay) -> Bool {
+  every id, session in @sessions {
+    before.route_of(id) is some(held) and every rival: Route {
+      if rival.relay != held.relay and rival > held { rival > session.route }
+    }
+  }
+}
+
 // Starts to carry a session, unless it already does so on this route or a later one, or it's
 // draining.
 pub fn Relay.adopt(edit self, now: Duration, id: SessionId, route: Route, ledger: Ledger) {
@@ -163,6 +173,8 @@ pub fn Relay.receive(edit self, now: Duration, leg: Leg, message: ToRelay, edit 
       }
   }
 
+  claim (message is :join(_) and not old @is_draining) or @takes_nothing_back(old self)
+
   // Only a join may name a route that isn't in use here. Anything else is a straggler.
   if message is not :join(_) and @route_of(leg.session) != leg.route { return }
 
@@ -198,6 +210,8 @@ pub fn Relay.tick(edit self, now: Duration, edit out: List<Packet>) {
   claim @has_ledgers_of(old self)
   claim (old out).is_prefix_of(out)
   claim every i in old out.size..out.size { @vouches_for(out[i]) }
+
+  claim @takes_nothing_back(old self)
 
   // Every count is halved once in 500 ms.
   spec is_halving = now >= old @halving_due_at
