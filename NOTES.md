@@ -16,7 +16,8 @@
 3. A move never lets anyone send me more than I've allowed: my unread bytes stay within the
    channel's limit.
 4. When my session resumes, my waiting keystrokes go out before any bulk transfer.
-5. A draining relay moves its quietest session first, and takes on no new ones.
+5. A draining relay moves its quietest session first, takes on no new ones, and pulls none back from
+   another relay.
 6. The command never says that all is well if a byte or a closing notice is wrong or missing.
 
 ## Other rules
@@ -32,7 +33,7 @@
   relay. It leaves out any wait for a lost packet to be resent.
 - A pause's cause is `drain`, `crash`, `isolation`, or `silence` if lost heartbeats made the client
   leave a working relay, even one that's draining. A move that fails is a pause from a relay to
-  itself. If a relay misses its peer's acceptance and takes the session back, that's a `drain` too.
+  itself.
 - The timeout is four times the longest delay of a hop, plus 20 ms. A client looks for another relay
   after four timeouts of silence.
 - After a loss, a sender resends from the first missing byte, so `resent` may count bytes that had

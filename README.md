@@ -69,11 +69,12 @@ each stream has been received, how much its sender may send, and whether it has 
 
 1. A draining relay polls its peers, and picks the session with the least recent traffic.
 2. It pauses both ends, and goes on forwarding until what's in flight has arrived.
-3. It offers the ledger to the least loaded peer, and takes the session back if that fails.
+3. It offers the ledger to the least loaded peer, and resumes the session itself if that fails.
 4. The peer tells both ends to resume. They send whatever isn't acknowledged, keystrokes first.
 
 If a relay goes silent, the client asks the others in turn, and one starts with a blank ledger. When
-two relays claim a session, both ends follow the later route.
+two relays claim a session, both ends follow the later route. A relay that resumes a session itself
+loses to any that the ends have moved on to.
 
 The nodes' rules are in src/relay.stet, src/drain.stet and src/endpoint.stet, and their packets are
 in src/protocol.stet. src/simulation.stet drives them.

@@ -97,6 +97,7 @@ fn Relay.drain(edit self, now: Duration, edit out: List<Packet>) {
   claim if @can_time_out(now) { @drains_in_order(old self, now, out, old out.size) }
   claim every i in old out.size..out.size { disturbs_only(@moving(), out[i]) }
   claim @has_ledgers_of(old self) and @has_counts_of(old self)
+  claim @takes_nothing_back(old self)
   claim (old out).is_prefix_of(out)
   claim every i in old out.size..out.size { @vouches_for(out[i]) }
 
@@ -190,17 +191,17 @@ fn Relay.announce(self, move: Move, edit out: List<Packet>) {
   }
 }
 
-// The peer may have accepted unheard, so the route back here has to be later than the one offered.
+// If the peer has accepted unheard, the ends stay with it and answer `superseded`.
 fn Relay.give_up(edit self, now: Duration, move: Move) {
   _ = @peers.swap_remove(move.peer)
-  @resume_here(now, move.session, move.destination())
+  @resume_here(now, move.session)
 }
 
 fn Relay.note_paused(edit self, now: Duration, leg: Leg, sent: [Size]) {
   if edit @move is some(move) and move.session == leg.session and move.leaving == leg.route {
     move.stopped_at[Int(leg.side)] = copy sent
   } else {
-    @resume_here(now, leg.session, leg.route)  // A crash has wiped out the move that paused it.
+    @resume_here(now, leg.session)  // A crash has wiped out the move that paused it.
   }
 }
 

@@ -10,11 +10,15 @@ pub data StreamId { session: SessionId, channel: Size, sender: Side }
 
 // Which relay carries a session. Each change of relay makes a later route, and an endpoint follows
 // the latest that it has heard of. So if two relays claim a session, both ends choose the same one.
-pub data Route { epoch: Int, relay: RelayId }
+pub data Route { epoch: Int, relay: RelayId, resumptions: Int = 0 }
 
 pub Route is Ordered
 
 pub fn Route.then(self, relay: RelayId) -> Route { Route { epoch: @epoch + 1, relay } }
+
+// A route by which the same relay can resume a paused session. It's only just later, so it loses to
+// any other relay that the ends may have moved on to.
+pub fn Route.again(self) -> Route { Route { ..self, resumptions: @resumptions + 1 } }
 
 // The path between one end of a session and the relay that a route names.
 pub data Leg { session: SessionId, side: Side, route: Route }

@@ -105,9 +105,10 @@ pub fn Relay.adopt(edit self, now: Duration, id: SessionId, route: Route, ledger
   }
 }
 
-// Has the ends of a session carry on with this relay, by a route that's later than `after`.
-fn Relay.resume_here(edit self, now: Duration, id: SessionId, after: Route) {
-  @session(id).reroute(now, after.then(@id))
+// Has the ends of a session carry on with this relay, unless they've found another.
+fn Relay.resume_here(edit self, now: Duration, id: SessionId) {
+  edit session = @session(id)
+  session.reroute(now, session.route.again())
 }
 
 fn Relay.session(self, id: SessionId) -> edit Session {

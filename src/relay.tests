@@ -75,7 +75,7 @@ test "a session is dropped when an end has left its current route" {
 test "an end that was paused before the relay restarted is resumed" {
   var relay = relay_with(1)
   _ = relay.answers(0s, leg(:host), :paused([0]))
-  expect relay.ticked(0s) == resumes(here.then(0), Ledger(1))
+  expect relay.ticked(0s) == resumes(here.again(), Ledger(1))
 }
 
 fn Relay.told(edit self, now: Duration, from: RelayId, message: ToPeer) -> List<Packet> {
@@ -143,17 +143,20 @@ test "a session that doesn't settle is offered anyway, and is taken back if nobo
   var relay = relay_with(1)
   relay.start_draining(0ms)
   expect [59ms, 60ms, 89ms, 90ms].map(now => relay.offers(now).size) == [0, 1, 0, 1]
-  expect relay.ticked(180ms).has(resumes(here.then(1).then(0), Ledger(1))[0])
+  expect relay.ticked(180ms).has(resumes(here.again(), Ledger(1))[0])
   expect relay.move is none
 }
 
-test "a refused session is taken back at once" {
+test "a refused session is resumed at once, and let go if the peer accepts a repeat of the offer" {
   var relay = relay_with(1)
   relay.start_draining(0ms)
   _ = relay.ticked(60ms)
   _ = relay.told(61ms, 1, :refused(0, here.then(1)))
-  _ = relay.told(62ms, 1, :accepted(0, here.then(1)))
-  expect relay.route_of(0) == here.then(1).then(0)
+  expect relay.route_of(0) == here.again()
+  _ = relay.told(62ms, 1, :accepted(0, Route { epoch: 0, relay: 1 }))
+  expect relay.route_of(0) == here.again()
+  _ = relay.told(63ms, 1, :accepted(0, here.then(1)))
+  expect relay.route_of(0) is none
 }
 
 test "a peer resumes a session from the ledger that it's offered, even over a stale one" {

@@ -178,7 +178,7 @@ fn World.observe(edit self, id: SessionId) {
 }
 
 // Only a join or a move takes a session off a working relay. The move may be another relay's, which
-// is taking back a session that it doesn't know has gone.
+// is handing on a session that it doesn't know has gone.
 fn World.cause_of_pause(self, id: SessionId) -> Cause {
   left = @stopwatches[id].route
   if @machines[left.relay].outage(@now) is some(cause) { return cause }

@@ -194,6 +194,12 @@ test "a relay that was cut off in a move doesn't pull the session back, to go do
   expect outcome.is_success() and outcome.summary() == ["drain 0>1 250ms"]
 }
 
+// Relay b answers the poll, and is gone before the offer comes.
+test "a session whose move fails carries on where it was" {
+  outcome = play(upload + "at 0ms crash c\nat 0ms drain a for 1s\nat 25ms crash b")
+  expect outcome.is_success() and outcome.summary() == ["drain 0>0 159ms"]
+}
+
 // Has relay b take the session by an offer, and returns the route that it has there.
 fn World.offer_to_b(edit self) -> Route {
   route = Route { epoch: 1, relay: 1 }
