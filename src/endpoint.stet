@@ -31,7 +31,19 @@ pub type Endpoint {
     @session == old @session and @side == old @side and @channels.all.size == old @channels.all.size
   }
 
+  // Only a relay's message stops it, starts it or changes its route.
+  claim every method except [receive, pause, resume] {
+    @is_paused == old @is_paused and @route == old @route
+  }
+
+  // A channel of keystrokes never comes to be treated as bulk, nor the reverse.
+  claim every method {
+    every i, channel in @channels.all { (old @channels.all).get(i)?.kind == channel.kind }
+  }
+
 pub fn Endpoint.new(config: Config, leg: Leg, terms: [Terms]) -> Endpoint {
+  claim every i, agreed in terms { result.channels.all.get(i)?.kind == agreed.kind }
+
   Endpoint {
     config,
     session: leg.session,
