@@ -221,6 +221,24 @@ pub fn Relay.receive_from_peer(
         and kept == (offer.ledger, offer.recent_bytes))
   }
 
+  // A session doesn't fall between two relays. One lets it go only when the other has accepted it,
+  // and one that accepts it has it.
+  claim every id, before in old @sessions {
+    @sessions.has(id)
+      or (message is :accepted(taken, route) and taken == id and route > before.route)
+  }
+
+  claim every i in old out.size..out.size {
+    out[i] is :to_peer(_, _, answer) and match answer {
+      :accepted(id, route) => @route_of(id) is some(held) and held >= route
+      :refused(_, _) => @is_draining
+      :load(_) => not @is_draining
+      :poll | :offer(_) => false
+    }
+  }
+
+  spec owes_answer = message is :offer(_) or (message is :poll and not old @is_draining)
+  claim out.size == old out.size + if owes_answer { 1 } else { 0 }
   claim (old out).is_prefix_of(out)
   claim every i in old out.size..out.size { @vouches_for(out[i]) }
   claim (message is :offer(_) and not old @is_draining) or @takes_nothing_back(old self)

@@ -35,6 +35,9 @@ pub type Relay {
     }
   }
 
+  // Only the engineer begins or ends a drain.
+  claim every method except [session, set_draining] { @is_draining == old @is_draining }
+
 pub fn Relay.new(id: RelayId, relay_count: Size, timing: Timing) -> Relay {
   Relay { id, relay_count, timing }
 }
@@ -172,6 +175,12 @@ pub fn Relay.receive(edit self, now: Duration, leg: Leg, message: ToRelay, edit 
           chunk.segment.bytes.size
         else => 0
       }
+  }
+
+  // It lets a session go only if an end has left the route that it has here.
+  claim every id, before in old @sessions {
+    @sessions.has(id)
+      or (message is :superseded and leg.session == id and leg.route == before.route)
   }
 
   claim (message is :join(_) and not old @is_draining) or @takes_nothing_back(old self)
