@@ -5,9 +5,14 @@
   read, plus the channel's window. A move may hand a sender a grant that the network had lost on its
   way, but it never makes one. Only reading does.
 - **Do keystrokes hold bulk back while their own window is full?** Not here. Bulk waits only for
-  keystrokes that may be sent, so that one stuck terminal can't stop a file transfer.
+  keystrokes that may be sent, so that one stuck terminal can't stop a file transfer. That goes for
+  a resume too: if a crash swallowed the grant that would reopen the window, bulk gets a round trip's
+  start on those keystrokes. The alternative is to hold bulk for that round trip.
 - **Should a draining relay take a session in when every other relay is down?** Not here. Once it's
   empty, the engineer may switch it off, so it stays empty and the session waits for another relay.
+- **Has a drain failed if its relay is cut off for good?** Here it has, even once every client has
+  found another relay, since the relay never learns that they've gone. The run exits with 1, where a
+  crash would exit with 0. The alternative is to end the drain when no end follows that relay.
 
 ## Rules that must always hold
 1. I get every byte of a channel once and in order, whatever is moved, lost or crashed.
@@ -24,8 +29,8 @@
 - Only relays crash. Endpoints don't, and nobody forges or damages a packet.
 - Keystrokes go before bulk at all times and in both directions, so enough of them can starve it.
   Channels of one kind take turns.
-- A session's quietness is the bytes that it has carried, halved every 500 ms. A relay moves one
-  session at a time.
+- A session's quietness is the bytes that it has carried, halved and rounded down every 500 ms. A
+  relay moves one session at a time.
 - A drain outlasts a crash: the relay restarts empty, and still takes no sessions until the drain
   ends. A move that's under way when a drain ends is finished.
 - If no peer can take a session, it keeps running on the draining relay.
@@ -39,7 +44,8 @@
 - After a loss, a sender resends from the first missing byte, so `resent` may count bytes that had
   arrived.
 - A run ends when its events are over, its streams are delivered and its drains and pauses have
-  ended. It's given up after 1,000 timeouts with no progress, counted from the last event.
+  ended. It's given up after 1,000 timeouts with no progress, counted from the last event. While it
+  waits only for pauses to end, it doesn't count new ones.
 - If two spells of one kind overlap on a relay or a stream, it lasts until both have ended.
 - A script is refused if it has no sessions, or sends on or closes a stream that it has closed.
 - The report leaves out streams on which nothing was sent or closed.

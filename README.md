@@ -36,12 +36,12 @@ That prints:
 With no file, it reads standard input. `--seed N` gives the network different luck, and the same
 seed always gives the same run. It exits with 0 if all is well, with 1 if a stream is wrong or
 incomplete, a session is left paused or a drain never ends, with 2 for a bad script or option, and
-with 3 if the report can't be written.
+with 3 if the report can't be written, or 141 if that's because a pipe has closed.
 
 ## Scripts
 A session joins a client to a host. Each of its channels is two streams: `up` from the client and
-`down` from the host. Declare a name before you use it. Events may be in any order, and `#` begins a
-comment.
+`down` from the host. Declare a name before you use it. Events may be in any order, and those at the
+same time happen in the order of their lines. A word that starts with `#` begins a comment.
 
 | Line | Meaning |
 |-|-|
@@ -61,7 +61,8 @@ Without `for`, the last four go on to the end. Times are whole numbers of `ms`, 
 Sizes are bytes, or `K`, `M` or `G` in powers of 1,024.
 
 The simulation steps through every millisecond. As a guide, it takes 10 to 20 seconds to play a 1 GiB
-transfer, a day of one idle session, or the drain of 1,000 sessions.
+transfer, a day of one idle session, or the drain of 1,000 sessions. It needs about 8 bytes of memory
+for each byte in flight, so filling a window of 256M takes 2 GB.
 
 ## How a session moves
 Endpoints keep each byte until the far end acknowledges it. A relay keeps only a ledger: how much of
@@ -97,6 +98,7 @@ tested.
   or has gone out on the same route. So after a resume, those that may be lost go first too.
 - Once it's told to pause on its route, it sends no chunk until it's told to resume on a later one.
 - In each tick when it isn't paused, it sends its whole rate or all that's ready.
+- Each route that a client asks for is later than all that it has asked for before.
 
 **Proved of a relay** (src/relay.stet, src/drain.stet):
 - It passes traffic on a session's present route to the other end, unchanged.
@@ -105,7 +107,11 @@ tested.
 - If a draining relay has a session, no move under way and a recent answer from a peer, its next tick
   pauses the session with the lowest count. It pauses and offers only the one that it's moving. That
   the move then ends is only tested.
-- A draining relay never gains a session, and still drains after a restart.
+- It lets a session go only when a peer accepts it or an end says that it has left. When it answers
+  that it accepts a session, it has that session.
+- A draining relay accepts no session that it doesn't have, and drains until it's told to stop, even
+  after a restart. It never changes a route so as to outrank another relay's. It may still resume a
+  session that it accepted before its drain.
 
 **Proved of the verdict** (src/main.stet, src/tally.stet, src/pauses.stet):
 - A run exits with 0 only if each of its tallies is intact, and each recorded pause and drain has
@@ -124,6 +130,8 @@ notice, the sender's allowance, and that no bulk passed a waiting keystroke.
 **Only tested,** by examples and by generated scripts of drains, crashes and isolations, with one to
 seven relays, windows from one byte to many segments and up to 40% loss:
 - Everything does arrive in the end, drains finish, and a drain resends nothing if no packet is lost.
+- However long nodes were cut off, a session flows within ten timeouts once one relay is working and
+  there's no loss, jitter or drain. With no loss, no session moves to a relay that's draining.
 - Pauses follow on from each other, cover each outage of the session's relay, and name a cause that
   the script bears out.
 - With no loss or jitter, traffic that's sent in a reported pause waits for its end, and traffic
