@@ -1,18 +1,7 @@
 # Notes
 
 ## Open questions
-- **What is "a sender's allowance"?** Here it's what the reader has granted: the bytes that it has
-  read, plus the channel's window. A move may hand a sender a grant that the network had lost on its
-  way, but it never makes one. Only reading does.
-- **Do keystrokes hold bulk back while their own window is full?** Not here. Bulk waits only for
-  keystrokes that may be sent, so that one stuck terminal can't stop a file transfer. That goes for
-  a resume too: if a crash swallowed the grant that would reopen the window, bulk gets a round trip's
-  start on those keystrokes. The alternative is to hold bulk for that round trip.
-- **Should a draining relay take a session in when every other relay is down?** Not here. Once it's
-  empty, the engineer may switch it off, so it stays empty and the session waits for another relay.
-- **Has a drain failed if its relay is cut off for good?** Here it has, even once every client has
-  found another relay, since the relay never learns that they've gone. The run exits with 1, where a
-  crash would exit with 0. The alternative is to end the drain when no end follows that relay.
+None.
 
 ## Rules that must always hold
 1. I get every byte of a channel once and in order, whatever is moved, lost or crashed.
@@ -24,16 +13,45 @@
 5. A draining relay moves its quietest session first, takes on no new ones, and pulls none back from
    another relay.
 6. The command never says that all is well if a byte or a closing notice is wrong or missing.
+7. No relay ever holds more sessions than its capacity, whatever is lost, repeated or crashed, even
+   when several want its last place.
+8. A roll never switches off a relay that holds a session, and never has two relays out at once.
 
 ## Other rules
 - Only relays crash. Endpoints don't, and nobody forges or damages a packet.
+- A sender's allowance is what the reader has granted: the bytes that it has read, plus the channel's
+  window. A move may hand a sender a grant that the network had lost, but only reading makes one.
 - Keystrokes go before bulk at all times and in both directions, so enough of them can starve it.
   Channels of one kind take turns.
+- Bulk waits only for keystrokes that may be sent, and not for those whose own window is full. That
+  goes for a resume too: if a crash swallowed the grant that would reopen the window, bulk gets a
+  round trip's start on those keystrokes.
 - A session's quietness is the bytes that it has carried, halved and rounded down every 500 ms. A
   relay moves one session at a time.
 - A drain outlasts a crash: the relay restarts empty, and still takes no sessions until the drain
   ends. A move that's under way when a drain ends is finished.
 - If no peer can take a session, it keeps running on the draining relay.
+- A draining relay takes no session in, even when every other relay is down or full. The session
+  waits for another relay.
+- A drain has failed if its relay is cut off for good while it holds sessions, even once every client
+  has found another relay, since it never learns that they've gone. The run exits with 1.
+- A session counts against a relay's capacity until that relay lets it go or crashes. So it counts on
+  both relays at the end of a move, and on an isolated relay that its client has left.
+- A full relay turns away new sessions, moved or searching, and still resumes those that it holds. A
+  client that has lost its relay waits until there's room somewhere.
+- A drain picks the least loaded peer with room, and pauses nothing for one that it knows is full or
+  has just filled. It knows what the peer's latest answer said. No place is reserved, so a move whose
+  place is taken meanwhile is refused, and fails like any other.
+- A roll gives each of its relays a turn, in order. The relay drains, is switched off in the
+  millisecond that it holds no sessions, and is back after the `off` time, when the next turn begins.
+- A relay that isn't empty before `within` has passed is `timed out`, and stays on. One that the
+  script has crashed or isolated when its time off ends is `not back`. Either stops the roll and
+  fails the run.
+- A turn is one spell of draining, which lasts through the time off. So a drain that overlaps any of
+  it shares its line in the report, and a relay that's back but still draining is `done`.
+- A roll begins in the order of its line. A turn ends, and the next begins, after that millisecond's
+  events. A relay is switched off at the end of a millisecond, once its packets have left.
+- A roll looks only at the relay whose turn it is. It carries on while the script has others down.
 - A pause lasts from when either end stops, or the relay is lost, until both ends are on one working
   relay. It leaves out any wait for a lost packet to be resent.
 - A pause's cause is `drain`, `crash`, `isolation`, or `silence` if lost heartbeats made the client
@@ -45,7 +63,8 @@
   arrived.
 - A run ends when its events are over, its streams are delivered and its drains and pauses have
   ended. It's given up after 1,000 timeouts with no progress, counted from the last event. While it
-  waits only for pauses to end, it doesn't count new ones.
+  waits only for pauses to end, it doesn't count new ones. It neither ends nor is given up during a
+  roll, whose end counts as an event.
 - If two spells of one kind overlap on a relay or a stream, it lasts until both have ended.
 - A script is refused if it has no sessions, or sends on or closes a stream that it has closed.
 - The report leaves out streams on which nothing was sent or closed.
