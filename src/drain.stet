@@ -231,7 +231,7 @@ pub fn Relay.receive_from_peer(
   claim every i in old out.size..out.size {
     out[i] is :to_peer(_, _, answer) and match answer {
       :accepted(id, route) => @route_of(id) is some(held) and held >= route
-      :refused(_, _) => @is_draining
+      :refused(id, _) => @is_draining or (@capacity == @sessions.size and not @sessions.has(id))
       :load(_) => not @is_draining
       :poll | :offer(_) => false
     }
@@ -264,7 +264,7 @@ fn Relay.consider(edit self, now: Duration, offer: Offer) -> ToPeer {
   Offer { session: id, route, ledger, recent_bytes } = offer
   is_repeat = @route_of(id) is some(held) and held >= route
   if not is_repeat {
-    if @is_draining { return :refused(id, route) }
+    if not @admits(id) { return :refused(id, route) }
     @sessions[id] = Session { route, ledger, recent_bytes, resume_due_at: [now, now] }
   }
 

@@ -1,7 +1,7 @@
 // The simulated computer that a relay runs on, and what a script can do to it. In each method,
 // `change` is 1 when a spell begins and -1 when it ends.
 import ./pauses { Cause }
-import ./protocol { Packet, RelayId, Timing }
+import ./protocol { Capacity, Packet, RelayId, Timing }
 import ./relay { Relay }
 
 pub data Drain { relay: RelayId, start: Duration, end: DrainEnd? = none }
@@ -16,8 +16,8 @@ pub type Machine {
   crashed_at: Duration? = none,
 }
 
-pub fn Machine.new(id: RelayId, relay_count: Size, timing: Timing) -> Machine {
-  Machine { relay: Relay(id, relay_count, timing) }
+pub fn Machine.new(id: RelayId, relay_count: Size, timing: Timing, capacity: Capacity?) -> Machine {
+  Machine { relay: Relay(id, relay_count, timing, capacity) }
 }
 
 pub fn Machine.is_reachable(self) -> Bool { @crash_spells == 0 and @isolation_spells == 0 }

@@ -1,7 +1,7 @@
 // Reads the text of a script, whose format is in README.md.
 import ./channels { Kind, Terms }
 import ./ledger { Side }
-import ./protocol { RelayId, SessionId, StreamId }
+import ./protocol { Capacity, RelayId, SessionId, StreamId }
 import ./script { Action, ChannelPlan, Condition, Event, Payload, Script, SessionPlan }
 import ./words { Mistake, expected }
 
@@ -9,6 +9,7 @@ pub data ScriptError { line: Int, message: Text }
 
 table Command | form: Str {
   relays      | "relays NAME..."
+  capacity    | "capacity RELAY N"
   network     | "network [delay TIME] [jitter TIME] [loss N%] [repeat N%] [rate SIZE]"
   session     | "session NAME on RELAY"
   channel     | "channel SESSION/NAME keys|bulk window SIZE"
@@ -27,6 +28,7 @@ type Parser {
   script: Script = Script {},
   line: Int = 0,
   session_ids: Map<Text, SessionId> = Map(),
+  session_counts: Map<RelayId, Int> = Map(),
   total_bytes: Size = 0,  // Keeping this in range keeps every offset and total in range.
 }
 
@@ -63,6 +65,8 @@ fn Parser.read_line(edit self, line: [Str]) {
     [] => {}
     ["relays", _, ..] => for word in line[1..] { @add_relay(words.name(word)) }
     ["relays", ..] => fail Command.relays.misused()
+    ["capacity", relay, count] => @set_capacity(@relay(relay), words.capacity(count))
+    ["capacity", ..] => fail Command.capacity.misused()
     ["network", ..] => for setting in line[1..].chunks(2) { @set_network(setting) }
     ["session", name, "on", relay] => @add_session(words.name(name), @relay(relay))
     ["session", ..] => fail Command.session.misused()
@@ -70,13 +74,27 @@ fn Parser.read_line(edit self, line: [Str]) {
     ["channel", ..] => fail Command.channel.misused()
     ["at", time, verb, ..] => @read_event(words.duration(time), verb, line[3..])
     ["at", ..] => fail Mistake { message: "expected a time and an action after `at`" }
-    [word, ..] => fail expected("relays, network, session, channel or at", word)
+    [word, ..] => fail expected("relays, capacity, network, session, channel or at", word)
   }
 }
 
 fn Parser.add_relay(edit self, name: Str) {
   if @script.relays.has(name) { fail declared_twice("relay", name) }
   @script.relays.push(name)
+}
+
+fn Parser.set_capacity(edit self, relay: RelayId, capacity: Capacity) {
+  if @script.capacities.has(relay) { fail declared_twice("capacity of", @script.relays[relay]) }
+  @script.capacities[relay] = capacity
+  @check_sessions_fit(relay)
+}
+
+fn Parser.check_sessions_fit(self, relay: RelayId) {
+  count = @session_counts.get(relay) else 0
+  if @script.capacities.get(relay) is some(capacity) and count > capacity {
+    name = @script.relays[relay]
+    fail Mistake { message: "`{name}` has {count} sessions, but a capacity of {capacity}" }
+  }
 }
 
 fn Parser.set_network(edit self, setting: [Str]) {
@@ -94,6 +112,8 @@ fn Parser.add_session(edit self, name: Str, relay: RelayId) {
   if @session_ids.has(name) { fail declared_twice("session", name) }
   @session_ids[name] = @script.sessions.size
   @script.sessions.push(SessionPlan { name, relay })
+  @session_counts.increment(relay)
+  @check_sessions_fit(relay)
 }
 
 fn Parser.add_channel(edit self, path: Str, kind_word: Str, window_word: Str) {

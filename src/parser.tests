@@ -70,3 +70,20 @@ test "a damaged script is read or refused, and never panics" (position: u16, str
   chars[Int(position) % chars.size] = stray
   _ = parse(chars.map(each => "{each}").join("")) catch _ { return }
 }
+
+test "a relay has one capacity, which is a whole number" {
+  expect parse(header + "capacity b 1\ncapacity a 5000").capacities
+    == Map.of_pairs([(0, 5000), (1, 1)])
+  expect complaint("capacity a 1\ncapacity a 1") == "5: the capacity of `a` is already declared"
+  expect complaint("capacity z 1") == "4: no relay `z` is declared above"
+  expect complaint(each("capacity a", "capacity a 1 2")) == "4: expected `capacity RELAY N`"
+  word = each("0", "-1", "1.5", "1K", "many")
+  expect complaint("capacity a {word}")
+    == "4: expected a whole number of at least 1, but found `{word}`"
+}
+
+test "a relay can't start with more sessions than its capacity, whichever line comes first" {
+  expect complaint(each("capacity b 1\nsession t on b", "session t on b\ncapacity b 1"))
+    == "5: `b` has 2 sessions, but a capacity of 1"
+  expect complaint("capacity a 1\nsession t on a\nsession u on b") == "none"
+}

@@ -6,6 +6,7 @@ import ./stream { Receipt }
 
 pub type RelayId = Size
 pub type SessionId = Size
+pub type Capacity = Int where it >= 1  // The most sessions that a relay may hold.
 pub data StreamId { session: SessionId, channel: Size, sender: Side }
 
 // Which relay carries a session. Each change of relay makes a later route, and an endpoint follows

@@ -4,7 +4,8 @@ part drain
 
 import ./ledger { Ledger, Side, StreamState, note_receipts }
 import ./protocol {
-  Leg, Offer, Packet, RelayId, Route, SessionId, StreamId, Timing, ToPeer, ToRelay, Traffic,
+  Capacity, Leg, Offer, Packet, RelayId, Route, SessionId, StreamId, Timing, ToPeer, ToRelay,
+  Traffic,
 }
 
 // How quickly a session's past traffic stops counting against its being quiet.
@@ -21,6 +22,7 @@ pub type Relay {
   pub readonly id: RelayId,
   relay_count: Size,
   timing: Timing,
+  pub readonly capacity: Capacity?,
   pub readonly is_draining: Bool = false,
   sessions: Map<SessionId, Session> = Map(),
   halving_due_at: Duration = 0s,
@@ -38,20 +40,27 @@ pub type Relay {
   // Only the engineer begins or ends a drain.
   claim every method except [session, set_draining] { @is_draining == old @is_draining }
 
-pub fn Relay.new(id: RelayId, relay_count: Size, timing: Timing) -> Relay {
-  Relay { id, relay_count, timing }
+pub fn Relay.new(id: RelayId, relay_count: Size, timing: Timing, capacity: Capacity?) -> Relay {
+  Relay { id, relay_count, timing, capacity }
 }
 
 // What's left after a crash: just the relay's settings.
 pub fn Relay.restarted(self) -> Relay {
   claim result.sessions.is_empty() and result.is_draining == @is_draining
 
-  Relay { id: @id, relay_count: @relay_count, timing: @timing, is_draining: @is_draining }
+  Relay { ..Relay(@id, @relay_count, @timing, @capacity), is_draining: @is_draining }
 }
 
 pub fn Relay.set_draining(edit self, is_draining: Bool) { @is_draining = is_draining }
 
 pub fn Relay.session_count(self) -> Size { @sessions.size }
+
+fn Relay.is_full(self) -> Bool { @capacity is some(capacity) and @sessions.size >= capacity }
+
+// Whether it would give the session a new route here. One that it holds needs no new place.
+fn Relay.admits(self, id: SessionId) -> Bool {
+  not @is_draining and (@sessions.has(id) or not @is_full())
+}
 
 pub fn Relay.route_of(self, id: SessionId) -> Route? { @sessions.get(id)?.route }
 
@@ -99,9 +108,9 @@ spec fn Relay.takes_nothing_back(self, before: Relay) -> Bool {
 }
 
 // Starts to carry a session, unless it already does so on this route or a later one, or it's
-// draining.
+// draining, or it has no room.
 pub fn Relay.adopt(edit self, now: Duration, id: SessionId, route: Route, ledger: Ledger) {
-  if @is_draining { return }
+  if not @admits(id) { return }
   match edit @sessions.get(id) {
     some(session) => if route > session.route { session.reroute(now, route) }
     none => @sessions[id] = Session { route, ledger, resume_due_at: [now, now] }

@@ -4,8 +4,8 @@ import ./stream { Receipt, Segment }
 const here = Route { epoch: 1, relay: 0 }
 
 // Relay 0, with sessions of one channel each.
-fn relay_with(session_count: Size) -> Relay {
-  var relay = Relay(0, 3, Timing { timeout: 60ms })
+fn relay_with(session_count: Size, capacity: Capacity? = none) -> Relay {
+  var relay = Relay(0, 3, Timing { timeout: 60ms }, capacity)
   for id in 0..session_count { relay.adopt(0s, id, here, Ledger(1)) }
   relay
 }
@@ -180,4 +180,34 @@ test "a draining relay takes nothing on" {
   expect relay.told(0s, 2, :offer(offer)) == [:to_peer(0, 2, :refused(0, here))]
   _ = relay.answers(0s, leg(:client), :join(1))
   expect relay.session_count() == 0
+}
+
+test "a relay gives its last place to the first that asks, and has it again once that one leaves" {
+  var relay = relay_with(0, capacity: 1).restarted()
+  for session in 0..2 {
+    if each(true, false) {
+      _ = relay.answers(0s, leg(:client, session: session), :join(1))
+    } else {
+      offer = Offer { session, route: here, ledger: Ledger(1), recent_bytes: 0 }
+      answer = if session == 0 { ToPeer.accepted(0, here) } else { :refused(1, here) }
+      expect relay.told(0s, 2, :offer(offer)) == [:to_peer(0, 2, answer)]
+    }
+  }
+
+  expect relay.sessions.keys() == [0]
+  _ = relay.answers(0s, leg(:host), :superseded)
+  _ = relay.answers(0s, leg(:client, session: 1), :join(1))
+  expect relay.sessions.keys() == [1]
+}
+
+test "a full relay still resumes a session that it holds" {
+  var relay = relay_with(1, capacity: 1)
+  route = here.then(0)
+  if each(true, false) {
+    _ = relay.answers(0s, leg(:client, route), :join(1))
+  } else {
+    _ = relay.told(0s, 2, :offer(Offer { session: 0, route, ledger: Ledger(1), recent_bytes: 0 }))
+  }
+
+  expect relay.ticked(0s) == resumes(route, Ledger(1))
 }

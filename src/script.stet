@@ -1,12 +1,13 @@
 // A script: the relays, the sessions, and what happens to them when.
 import ./channels { Terms }
 import ./network { Weather }
-import ./protocol { RelayId, StreamId }
+import ./protocol { Capacity, RelayId, StreamId }
 
 pub data Script {
   weather: Weather = Weather {},
   rate: Size = 1024,  // How many bytes an endpoint may send in a millisecond.
   relays: List<Text> = [],
+  capacities: Map<RelayId, Capacity> = Map(),  // The other relays have no limit.
   sessions: List<SessionPlan> = [],
   events: List<Event> = [],  // In order of time, and then of line.
 }

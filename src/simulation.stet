@@ -61,7 +61,9 @@ fn World.new(script: Script, seed: Int) -> World {
   var world = World {
     timing,
     network: Network(script.weather, seed),
-    machines: List.filled_by(script.relays.size, id => Machine(id, script.relays.size, timing)),
+    machines: List.filled_by(script.relays.size, id => {
+      Machine(id, script.relays.size, timing, script.capacities.get(id))
+    }),
   }
 
   for id, plan in script.sessions {

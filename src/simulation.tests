@@ -200,6 +200,18 @@ test "a session whose move fails carries on where it was" {
   expect outcome.is_success() and outcome.summary() == ["drain 0>0 159ms"]
 }
 
+// It loses a heartbeat by asking b first.
+test "a client that has lost its relay passes over a full one" {
+  outcome = play(upload + "capacity b 1\nsession t on b\nat 50ms crash a")
+  expect outcome.is_success() and outcome.summary() == ["crash 0>2 299ms"]
+}
+
+test "of two clients that want the last place, one waits until there's room" {
+  script = "relays a b\ncapacity b 1\nsession s on a\nsession t on a\nat 100ms crash a"
+  expect play(script).summary() == ["crash 0>1 240ms", "crash 0>none"]
+  expect play(script + " for 1s").summary() == ["crash 0>1 240ms", "crash 0>0 1.05s"]
+}
+
 // Has relay b take the session by an offer, and returns the route that it has there.
 fn World.offer_to_b(edit self) -> Route {
   route = Route { epoch: 1, relay: 1 }

@@ -8,7 +8,7 @@
 import ./channels { Terms }
 import ./endpoint { Config, Endpoint, receipt_in, segment_in }
 import ./ledger { Ledger, Side, StreamState }
-import ./protocol { Leg, Packet, Route, SessionId, StreamId, ToEnd }
+import ./protocol { Capacity, Leg, Packet, Route, SessionId, StreamId, ToEnd }
 import ./receiver { Receiver }
 import ./relay { Relay }
 import ./sender { Sender }
@@ -225,8 +225,8 @@ pub fn Link.send_for_others(edit self, packet: Packet) {
   if session_of(packet) != @stream.session { @packets.push(packet) }
 }
 
-pub fn Link.add_relay(edit self, config: Config) {
-  @relays.push(Relay(@relays.size, config.relay_count, config.timing))
+pub fn Link.add_relay(edit self, config: Config, capacity: Capacity?) {
+  @relays.push(Relay(@relays.size, config.relay_count, config.timing, capacity))
 }
 
 pub fn Link.open(edit self, relay: Size, session: SessionId, route: Route, channel_count: Size) {

@@ -28,7 +28,7 @@ test "a link's steps carry a stream through a drain and a crash" {
   stream = StreamId { session: 7, channel: each(0, 1), sender: each(Side.all) }
   route = Route { epoch: 0, relay: 0 }
   var link = Link(config, stream, route, List.filled(2, Terms { kind: :keys, window: 2 }))
-  for _ in 0..3 { link.add_relay(config) }
+  for _ in 0..3 { link.add_relay(config, capacity: 1) }
   link.open(0, 7, route, 2)
   link.write(stream.sender, stream.channel, "on three relays")
   link.close(stream.sender, stream.channel)

@@ -1,6 +1,7 @@
 // Splits a line of a script into words, and reads the values that they stand for.
 import json
 import ./network { Probability }
+import ./protocol { Capacity }
 
 // What's wrong with a line, in words for the script's author.
 pub data Mistake { message: Text }
@@ -66,6 +67,11 @@ pub fn positive_size(word: Str) -> Size {
   bytes = size(word)
   if bytes == 0 { fail expected("a size of at least 1", word) }
   bytes
+}
+
+pub fn capacity(word: Str) -> Capacity {
+  what = "a whole number of at least 1"
+  Capacity.of(scaled(word, [("", 1)], what)) else fail expected(what, word)
 }
 
 pub fn percentage(word: Str) -> Probability {
