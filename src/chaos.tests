@@ -106,3 +106,25 @@ test "each session that a drain moves is the quietest left, by the traffic that 
     }
   }
 }
+
+test "with no loss, a lone drain pauses just as many sessions as its peers have room for" (
+  seed: Int,
+  peers: RelayCount,
+  delay: Millis,
+  jitter: Millis,
+) {
+  set_time_limit(120s)
+  var rng = random.new(seed), story = Story(peers + 1), places = List<Int>()
+  story.add("network repeat 30% delay {delay}ms jitter {jitter}ms")
+  for peer in 1..=peers {
+    capacity = rng.between(1, 3)
+    held = rng.between(0, capacity)
+    story.add("capacity r{peer} {capacity}")
+    for n in 0..held { story.add("session s{peer}.{n} on r{peer}") }
+    places.extend(List.filled(capacity - held, peer))
+  }
+
+  for n in 0..places.size + 2 { story.add("session s0.{n} on r0") }
+  story.add("at 0ms drain r0 for {(places.size + 2) * (6 * (delay + jitter) + 20)}ms")
+  expect story.play(seed).pauses.filter_map(pause => pause.resumed?.relay).sorted() == places
+}

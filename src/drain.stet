@@ -1,11 +1,11 @@
 // How a draining relay hands its sessions to its peers, one at a time:
-// 1. It polls its peers, and pauses nothing until one answers.
+// 1. It polls its peers, and pauses nothing until one answers that it has room.
 // 2. It pauses its quietest session, and goes on forwarding until what's in flight has arrived.
-// 3. It offers the session's ledger to the least loaded peer, which tells the ends to resume there.
+// 3. It offers the session's ledger to the least loaded such peer, which tells the ends to resume.
 // 4. It drops the session if the peer accepts, and otherwise resumes it here.
 part of relay
 
-// A relay that has said that it can take sessions.
+// A relay that has answered a poll.
 data Peer { load: Int, heard_at: Duration }
 
 data Move {
@@ -34,9 +34,15 @@ fn Move.has_settled(self, ledger: Ledger) -> Bool {
   true
 }
 
-// Whether some peer has said lately that it can take sessions.
+// Whether the peer has answered a poll lately, and isn't known to be full.
+spec fn Relay.can_move_to(self, now: Duration, id: RelayId) -> Bool {
+  @peers.get(id) is some(peer)
+    and now - peer.heard_at < @timing.peer_timeout()
+    and if @rooms.get(id) is some(room) { room.places > 0 }
+}
+
 spec fn Relay.has_live_peer(self, now: Duration) -> Bool {
-  any _, peer in @peers { now - peer.heard_at < @timing.peer_timeout() }
+  any id, _ in @peers { @can_move_to(now, id) }
 }
 
 spec fn Relay.is_quietest(self, id: SessionId) -> Bool {
@@ -137,8 +143,29 @@ fn Relay.plan_move(self, now: Duration) -> Move? {
 }
 
 fn Relay.least_loaded_peer(self, now: Duration) -> RelayId? {
-  live = @peers.entry_list().filter(peer => now - peer.value.heard_at < @timing.peer_timeout())
+  live = @peers.entry_list().filter(peer => {
+    now - peer.value.heard_at < @timing.peer_timeout() and not @knows_is_full(peer.key)
+  })
+
   live.min_by(peer => (peer.value.load, peer.key))?.key
+}
+
+fn Relay.knows_is_full(self, peer: RelayId) -> Bool {
+  @rooms.get(peer) is some(room) and room.places <= 0
+}
+
+fn Relay.note_room(edit self, peer: RelayId, room: Room) {
+  if @rooms.get(peer) is some(known) and not room.outdates(known) { return }
+  @rooms[peer] = room
+}
+
+// If the session was on offer, the peer's acceptance is probably late or lost, and a place there
+// has gone. An answer that's still on its way may not count that, so only a later one is believed.
+fn Relay.note_left(edit self, now: Duration, id: SessionId) {
+  move = @move else return
+  if move.session == id and move.stage is :offering and @rooms.get(move.peer) is some(room) {
+    @rooms[move.peer] = Room { at: now, places: room.places - 1 }
+  }
 }
 
 // Returns the move, unless it has been given up.
@@ -225,14 +252,14 @@ pub fn Relay.receive_from_peer(
   // and one that accepts it has it.
   claim every id, before in old @sessions {
     @sessions.has(id)
-      or (message is :accepted(taken, route) and taken == id and route > before.route)
+      or (message is :accepted(taken, route, _) and taken == id and route > before.route)
   }
 
   claim every i in old out.size..out.size {
     out[i] is :to_peer(_, _, answer) and match answer {
-      :accepted(id, route) => @route_of(id) is some(held) and held >= route
-      :refused(id, _) => @is_draining or (@capacity == @sessions.size and not @sessions.has(id))
-      :load(_) => not @is_draining
+      :accepted(id, route, _) => @route_of(id) is some(held) and held >= route
+      :refused(id, _, _) => @is_draining or (@capacity == @sessions.size and not @sessions.has(id))
+      :load(_, _) => not @is_draining
       :poll | :offer(_) => false
     }
   }
@@ -243,15 +270,18 @@ pub fn Relay.receive_from_peer(
   claim every i in old out.size..out.size { @vouches_for(out[i]) }
   claim (message is :offer(_) and not old @is_draining) or @takes_nothing_back(old self)
 
+  if message.room() is some(room) { @note_room(from, room) }
   match message {
-    :poll => if not @is_draining { out.push(:to_peer(@id, from, :load(@sessions.size))) }
-    :load(load) => @peers[from] = Peer { load, heard_at: now }
+    :poll => if not @is_draining {
+      out.push(:to_peer(@id, from, :load(@sessions.size, @room(now))))
+    }
+    :load(load, _) => @peers[from] = Peer { load, heard_at: now }
     :offer(offer) => out.push(:to_peer(@id, from, @consider(now, offer)))
-    :accepted(id, route) => if @route_of(id) is some(held) and held < route {
+    :accepted(id, route, _) => if @route_of(id) is some(held) and held < route {
       _ = @sessions.swap_remove(id)
       if edit @peers.get(from) is some(peer) { peer.load += 1 }
     }
-    :refused(id, route) => {
+    :refused(id, route, _) => {
       move = @move else return
       if move.session == id and move.destination() == route and @route_of(id) == move.leaving {
         @give_up(now, move)
@@ -264,9 +294,9 @@ fn Relay.consider(edit self, now: Duration, offer: Offer) -> ToPeer {
   Offer { session: id, route, ledger, recent_bytes } = offer
   is_repeat = @route_of(id) is some(held) and held >= route
   if not is_repeat {
-    if not @admits(id) { return :refused(id, route) }
+    if not @admits(id) { return :refused(id, route, @room(now)) }
     @sessions[id] = Session { route, ledger, recent_bytes, resume_due_at: [now, now] }
   }
 
-  :accepted(id, route)
+  :accepted(id, route, @room(now))
 }

@@ -43,12 +43,28 @@ pub type ToEnd =
 // A session that one relay hands to another, and the route that it's to have there.
 pub data Offer { session: SessionId, route: Route, ledger: Ledger, recent_bytes: Int }
 
+// How many more sessions a relay could hold at some time.
+pub data Room { at: Duration, places: Int }
+
+// Answers may arrive out of order. Of two from one tick, it's safer to believe the fuller.
+pub fn Room.outdates(self, other: Room) -> Bool {
+  @at > other.at or (@at == other.at and @places < other.places)
+}
+
+// Each answer says what room is left, if the relay has a capacity.
 pub type ToPeer =
-  | poll                       // A draining relay asks who can take sessions.
-  | load(session_count: Size)  // The answer, from a relay that can.
+  | poll                              // A draining relay asks who can take sessions.
+  | load(session_count: Size, Room?)  // The answer, from a relay that isn't draining.
   | offer(Offer)
-  | accepted(SessionId, Route)
-  | refused(SessionId, Route)
+  | accepted(SessionId, Route, Room?)
+  | refused(SessionId, Route, Room?)
+
+pub fn ToPeer.room(self) -> Room? {
+  match self {
+    :load(_, room) | :accepted(_, _, room) | :refused(_, _, room) => room
+    :poll | :offer(_) => none
+  }
+}
 
 pub type Packet =
   | to_relay(Leg, ToRelay)

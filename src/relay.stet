@@ -4,7 +4,7 @@ part drain
 
 import ./ledger { Ledger, Side, StreamState, note_receipts }
 import ./protocol {
-  Capacity, Leg, Offer, Packet, RelayId, Route, SessionId, StreamId, Timing, ToPeer, ToRelay,
+  Capacity, Leg, Offer, Packet, RelayId, Room, Route, SessionId, StreamId, Timing, ToPeer, ToRelay,
   Traffic,
 }
 
@@ -27,6 +27,7 @@ pub type Relay {
   sessions: Map<SessionId, Session> = Map(),
   halving_due_at: Duration = 0s,
   peers: Map<RelayId, Peer> = Map(),
+  rooms: Map<RelayId, Room> = Map(),  // The latest from each peer that has a capacity.
   poll_due_at: Duration = 0s,
   move: Move? = none,
 }
@@ -56,6 +57,10 @@ pub fn Relay.set_draining(edit self, is_draining: Bool) { @is_draining = is_drai
 pub fn Relay.session_count(self) -> Size { @sessions.size }
 
 fn Relay.is_full(self) -> Bool { @capacity is some(capacity) and @sessions.size >= capacity }
+
+fn Relay.room(self, now: Duration) -> Room? {
+  Room { at: now, places: (try @capacity) - @sessions.size }
+}
 
 // Whether it would give the session a new route here. One that it holds needs no new place.
 fn Relay.admits(self, id: SessionId) -> Bool {
@@ -201,7 +206,10 @@ pub fn Relay.receive(edit self, now: Duration, leg: Leg, message: ToRelay, edit 
     :join(channel_count) => @adopt(now, leg.session, leg.route, Ledger(channel_count))
     :traffic(traffic) => @forward(now, leg, traffic, edit out)
     :paused(sent) => @note_paused(now, leg, sent)
-    :superseded => _ = @sessions.swap_remove(leg.session)
+    :superseded => {
+      _ = @sessions.swap_remove(leg.session)
+      @note_left(now, leg.session)
+    }
   }
 }
 

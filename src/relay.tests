@@ -96,7 +96,7 @@ fn Relay.carry(edit self, now: Duration, session: SessionId, text: Str) {
 // Has relay 1 answer a poll, so that a move starts at `now`.
 fn Relay.start_draining(edit self, now: Duration) {
   @is_draining = true
-  _ = @told(now, 1, :load(0))
+  _ = @told(now, 1, :load(0, none))
   _ = @ticked(now)
 }
 
@@ -105,8 +105,8 @@ test "nothing is paused until a peer answers, and then the least loaded is chose
   _ = relay.ticked(0ms)
   relay.is_draining = true
   expect relay.ticked(1ms) == [:to_peer(0, 1, :poll), :to_peer(0, 2, :poll)]
-  _ = relay.told(21ms, 1, :load(5))
-  _ = relay.told(21ms, 2, :load(4))
+  _ = relay.told(21ms, 1, :load(5, none))
+  _ = relay.told(21ms, 2, :load(4, none))
   expect relay.ticked(21ms) == [:to_end(leg(:client), :pause), :to_end(leg(:host), :pause)]
   expect relay.move?.peer == 2
 }
@@ -122,7 +122,7 @@ test "the session with the least recent traffic moves first" {
     relay.start_draining(2s)
     id = relay.move?.session else panic("a move has started")
     order.push(id)
-    _ = relay.told(2s, 1, :accepted(id, here.then(1)))
+    _ = relay.told(2s, 1, :accepted(id, here.then(1), none))
   }
 
   expect order == [1, 2, 0] and relay.session_count() == 0
@@ -151,11 +151,11 @@ test "a refused session is resumed at once, and let go if the peer accepts a rep
   var relay = relay_with(1)
   relay.start_draining(0ms)
   _ = relay.ticked(60ms)
-  _ = relay.told(61ms, 1, :refused(0, here.then(1)))
+  _ = relay.told(61ms, 1, :refused(0, here.then(1), none))
   expect relay.route_of(0) == here.again()
-  _ = relay.told(62ms, 1, :accepted(0, Route { epoch: 0, relay: 1 }))
+  _ = relay.told(62ms, 1, :accepted(0, Route { epoch: 0, relay: 1 }, none))
   expect relay.route_of(0) == here.again()
-  _ = relay.told(63ms, 1, :accepted(0, here.then(1)))
+  _ = relay.told(63ms, 1, :accepted(0, here.then(1), none))
   expect relay.route_of(0) is none
 }
 
@@ -165,7 +165,7 @@ test "a peer resumes a session from the ledger that it's offered, even over a st
   route = here.then(0)
   offer = Offer { session: 0, route, ledger, recent_bytes: 0 }
   for _ in 0..2 {
-    expect relay.told(0s, 2, :offer(offer)) == [:to_peer(0, 2, :accepted(0, route))]
+    expect relay.told(0s, 2, :offer(offer)) == [:to_peer(0, 2, :accepted(0, route, none))]
   }
 
   expect relay.ticked(0s) == resumes(route, ledger)
@@ -173,11 +173,11 @@ test "a peer resumes a session from the ledger that it's offered, even over a st
 
 test "a draining relay takes nothing on" {
   var relay = relay_with(0)
-  expect relay.told(0s, 2, :poll) == [:to_peer(0, 2, :load(0))]
+  expect relay.told(0s, 2, :poll) == [:to_peer(0, 2, :load(0, none))]
   relay.is_draining = true
   offer = Offer { session: 0, route: here, ledger: Ledger(1), recent_bytes: 0 }
   expect relay.told(0s, 2, :poll) == []
-  expect relay.told(0s, 2, :offer(offer)) == [:to_peer(0, 2, :refused(0, here))]
+  expect relay.told(0s, 2, :offer(offer)) == [:to_peer(0, 2, :refused(0, here, none))]
   _ = relay.answers(0s, leg(:client), :join(1))
   expect relay.session_count() == 0
 }
@@ -189,7 +189,8 @@ test "a relay gives its last place to the first that asks, and has it again once
       _ = relay.answers(0s, leg(:client, session: session), :join(1))
     } else {
       offer = Offer { session, route: here, ledger: Ledger(1), recent_bytes: 0 }
-      answer = if session == 0 { ToPeer.accepted(0, here) } else { :refused(1, here) }
+      full = Room { at: 0s, places: 0 }
+      answer = if session == 0 { ToPeer.accepted(0, here, full) } else { :refused(1, here, full) }
       expect relay.told(0s, 2, :offer(offer)) == [:to_peer(0, 2, answer)]
     }
   }
@@ -210,4 +211,37 @@ test "a full relay still resumes a session that it holds" {
   }
 
   expect relay.ticked(0s) == resumes(route, Ledger(1))
+}
+
+test "a drain passes over a full peer, however lightly loaded, until it has room" {
+  var relay = relay_with(1)
+  relay.is_draining = true
+  _ = relay.told(10ms, 1, :load(1, Room { at: 0ms, places: 0 }))
+  expect not relay.ticked(10ms).any(packet => packet is :to_end(_, :pause))
+  peer = each(1, 2)
+  _ = relay.told(40ms, peer, :load(9, Room { at: 30ms, places: 1 }))
+  _ = relay.ticked(40ms)
+  expect relay.move?.peer == peer
+}
+
+test "an answer that comes late doesn't make a full peer seem to have room" {
+  var relay = relay_with(2)
+  relay.start_draining(0ms)
+  full = Room { at: 30ms, places: 0 }
+  route = here.then(1)
+  _ = relay.told(40ms, 1, each(ToPeer.accepted(0, route, full), :refused(0, route, full)))
+  _ = relay.told(41ms, 1, :load(0, Room { at: each(29ms, 30ms), places: 1 }))
+  _ = relay.ticked(41ms)
+  expect relay.move is none
+}
+
+test "a peer's last place counts as taken if an end's word overtakes its acceptance" {
+  var relay = relay_with(2)
+  relay.start_draining(0ms)
+  _ = relay.told(0ms, 1, :load(0, Room { at: 0ms, places: 1 }))
+  expect relay.offers(60ms).map(offer => offer.session) == [0]
+  _ = relay.answers(70ms, leg(:host), :superseded)
+  _ = relay.told(71ms, 1, :load(0, Room { at: 60ms, places: 1 }))
+  _ = relay.ticked(71ms)
+  expect relay.move is none
 }

@@ -212,6 +212,26 @@ test "of two clients that want the last place, one waits until there's room" {
   expect play(script + " for 1s").summary() == ["crash 0>1 240ms", "crash 0>0 1.05s"]
 }
 
+test "a drain fills a peer and then waits, while its other sessions keep running" {
+  script = "relays a b c\ncapacity b 1\nsession s on a\nsession t on a\nat 100ms drain a\n"
+  stuck = play(script + "at 0ms crash c")
+  expect not stuck.is_success() and stuck.summary() == ["drain 0>1 30ms"]
+  freed = play(script + "at 0ms crash c for 1s")
+  expect freed.is_success() and freed.summary() == ["drain 0>1 30ms", "drain 0>2 30ms"]
+}
+
+test "of two drains that want the last place, one is refused, and doesn't try again" {
+  outcome = play("""
+    relays a b c
+    capacity c 1
+    session s on a
+    session t on b
+    at 100ms drain a
+    at 100ms drain b for 5s
+    """)
+  expect outcome.is_success() and outcome.summary() == ["drain 0>2 30ms", "drain 1>1 40ms"]
+}
+
 // Has relay b take the session by an offer, and returns the route that it has there.
 fn World.offer_to_b(edit self) -> Route {
   route = Route { epoch: 1, relay: 1 }
