@@ -1,14 +1,16 @@
 // The simulated computer that a relay runs on, and what a script can do to it. In each method,
 // `change` is 1 when a spell begins and -1 when it ends.
+import ./ledger { Ledger }
 import ./pauses { Cause }
-import ./protocol { Capacity, Packet, RelayId, Timing }
+import ./protocol { Capacity, Leg, Packet, RelayId, Route, SessionId, Timing, ToPeer, ToRelay }
 import ./relay { Relay }
 
 pub data Drain { relay: RelayId, start: Duration, end: DrainEnd? = none }
 pub type DrainEnd = emptied(Duration) | down(Duration) | called_off(Duration)
 
 pub type Machine {
-  pub relay: Relay,
+  pub readonly relay: Relay,
+  pub readonly most_sessions: Size = 0,  // The most that the relay has held at once.
   pub readonly drains: List<Drain> = [],
   drain_spells: Size = 0,
   crash_spells: Size = 0,
@@ -21,6 +23,33 @@ pub fn Machine.new(id: RelayId, relay_count: Size, timing: Timing, capacity: Cap
 }
 
 pub fn Machine.is_reachable(self) -> Bool { @crash_spells == 0 and @isolation_spells == 0 }
+
+pub fn Machine.open(edit self, id: SessionId, route: Route, channel_count: Size) {
+  @relay.adopt(0s, id, route, Ledger(channel_count))
+  @most_sessions = max(@most_sessions, @relay.session_count())
+}
+
+pub fn Machine.receive(
+  edit self,
+  now: Duration,
+  leg: Leg,
+  message: ToRelay,
+  edit out: List<Packet>,
+) {
+  @relay.receive(now, leg, message, edit out)
+  @most_sessions = max(@most_sessions, @relay.session_count())
+}
+
+pub fn Machine.receive_from_peer(
+  edit self,
+  now: Duration,
+  from: RelayId,
+  message: ToPeer,
+  edit out: List<Packet>,
+) {
+  @relay.receive_from_peer(now, from, message, edit out)
+  @most_sessions = max(@most_sessions, @relay.session_count())
+}
 
 pub fn Machine.isolate(edit self, change: Int) { @isolation_spells += change }
 

@@ -1,4 +1,4 @@
-// relay-drain [SCRIPT] [--seed N]
+// relay-drain [SCRIPT] [--seed N] [--summary]
 //
 // Plays a script against simulated relays, and reports what was received and how long each session
 // paused.
@@ -21,6 +21,7 @@ table Exit    | code: u8 {
 data Options {
   script: cli.File?,  // the script, or else standard input
   seed: Int = 1,      // choose another run of the network's luck
+  summary: Bool,      // print only the table of relays, a count of pauses and the verdict
 }
 
 Options is cli.Cli { script as "SCRIPT", seed as "--seed N" }
@@ -47,7 +48,13 @@ fn main() -> u8 {
   if script.sessions.is_empty() { return complain(:bad_script, "the script has no sessions") }
 
   outcome = simulation.run(script, options.seed)
-  io.with_stdout(print => print(report.format(script, outcome))) catch e {
+  output = if options.summary {
+    report.summary(script, outcome)
+  } else {
+    report.format(script, outcome)
+  }
+
+  io.with_stdout(print => print(output)) catch e {
     return complain(:output_lost, "the report is incomplete: {e}")
   }
 

@@ -118,3 +118,79 @@ test "a reader that goes away ends the tool with 141" with scenarios {
     expect process.wait_for_exit(1m) == 141
   })
 }
+
+fn expect_summary(script: Str, summary: Str, exit_code: u8) {
+  with_tool(() => {
+    expect run_command("--summary", input: script) == CommandResult { exit_code, stdout: summary }
+
+    // The whole report has the same table, verdict and exit code.
+    whole = run_command("", input: script)
+    expect whole.exit_code == exit_code and whole.stdout.lines().last() == summary.lines().last()
+    expect whole.stdout.contains(summary.cut_text("Pauses:").0)
+  })
+}
+
+test "a client that has lost its relay finds one with room" with scenarios {
+  script = """
+    relays a b c
+    capacity b 1
+    session s1 on a
+    session s2 on b
+    at 100ms crash a
+    """
+  summary = """
+    relay  capacity  most  at end  off at  back at  roll
+    a             -     1       0       -        -  -
+    b             1     1       1       -        -  -
+    c             -     1       1       -        -  -
+
+    Pauses: 1, longest 270ms.
+    OK: every stream was received as it was sent.
+
+    """
+  expect_summary(script, summary, exit_code: 0)
+}
+
+test "a client that finds no room is left paused" with scenarios {
+  script = """
+    relays a b
+    capacity b 1
+    session s1 on a
+    session s2 on b
+    at 100ms crash a
+    """
+  summary = """
+    relay  capacity  most  at end  off at  back at  roll
+    a             -     1       0       -        -  -
+    b             1     1       1       -        -  -
+
+    Pauses: 1, longest unended.
+    FAILED: 1 session still paused.
+
+    """
+  expect_summary(script, summary, exit_code: 1)
+}
+
+test "a script with more sessions on a relay than its capacity is refused" with scenarios {
+  with_tool(() => {
+    expect run_command("", input: "relays a b\nsession s1 on a\nsession s2 on a\ncapacity a 1\n")
+      == refusal("line 4: `a` has 2 sessions, but a capacity of 1")
+  })
+}
+
+test "any script has a summary, which counts sessions that were lost at once" with scenarios {
+  summary = """
+    relay  capacity  most  at end  off at  back at  roll
+    a             -     1       0       -        -  -
+    b             -     1       1       -        -  -
+
+    Pauses: 1, longest 260ms.
+    OK: every stream was received as it was sent.
+
+    """
+  with_tool(() => {
+    script = "relays a b\nsession s on a\n"
+    expect run_command("--summary", input: script + "at 0ms crash a").stdout == summary
+    expect run_command("--summary", input: script).stdout.contains("Pauses: 0, longest 0ms.\n")
+  })
+}

@@ -9,12 +9,25 @@ import ./tally { Tally }
 pub fn format(script: Script, outcome: Outcome) -> Text {
   sections = [
     drain_list(script, outcome),
+    if script.plans_maintenance() { relay_table(script, outcome) } else { "" },
     pause_table(script, outcome),
     session_table(script, outcome),
     stream_table(script, outcome),
-    verdict(outcome),
+    run_line(outcome) + verdict(outcome),
   ]
   sections.filter(section => not section.is_empty()).join("\n")
+}
+
+pub fn summary(script: Script, outcome: Outcome) -> Text {
+  lengths = outcome.pauses.filter_map(pause => pause.length())
+  longest = if lengths.size < outcome.pauses.size {
+    "unended"
+  } else {
+    time(lengths.max() else 0ms)
+  }
+
+  pauses = "Pauses: {outcome.pauses.size.with_commas()}, longest {longest}.\n"
+  relay_table(script, outcome) + "\n" + pauses + verdict(outcome)
 }
 
 fn drain_list(script: Script, outcome: Outcome) -> Text {
@@ -32,6 +45,17 @@ fn fate(end: DrainEnd?) -> Text {
     some(:called_off(at)) => "was back in service at {time(at)}, before it was empty"
     none => "never emptied"
   }
+}
+
+fn relay_table(script: Script, outcome: Outcome) -> Text {
+  var rows = List<List<Text>>()
+  for id, held in outcome.relays {
+    capacity = script.capacities.get(id)?.with_commas() else "-"
+    counts = [held.most.with_commas(), held.at_end.with_commas()]
+    rows.push([script.relays[id], capacity] + counts + ["-", "-", "-"])
+  }
+
+  headed(["relay", "capacity", "most", "at end", "off at", "back at", "roll"], "lrrrrrl", rows)
 }
 
 fn pause_table(script: Script, outcome: Outcome) -> Text {
@@ -95,12 +119,13 @@ fn result(tally: Tally) -> Text {
   if tally.is_intact() { "same" } else { "INCOMPLETE" }
 }
 
-fn verdict(outcome: Outcome) -> Text {
+fn run_line(outcome: Outcome) -> Text {
   packets = "{outcome.packets_lost.with_commas()} of {outcome.packets_sent.with_commas()}"
-  run = "The run took {time(outcome.ended_at)}, and the network lost {packets} packets.\n"
-  if outcome.is_success() {
-    return run + "OK: every stream was received as it was sent.\n"
-  }
+  "The run took {time(outcome.ended_at)}, and the network lost {packets} packets.\n"
+}
+
+fn verdict(outcome: Outcome) -> Text {
+  if outcome.is_success() { return "OK: every stream was received as it was sent.\n" }
 
   broken = outcome.streams.count(((_, tally)) => not tally.is_intact())
   stranded = outcome.pauses.count(pause => pause.resumed is none)
@@ -118,7 +143,7 @@ fn verdict(outcome: Outcome) -> Text {
     problems.push(stuck.with_noun("relay", "relays") + " not drained")
   }
 
-  run + "FAILED: {problems.join(", ")}.\n"
+  "FAILED: {problems.join(", ")}.\n"
 }
 
 fn time(duration: Duration) -> Text { "{duration.ms().with_commas()}ms" }

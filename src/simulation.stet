@@ -2,7 +2,7 @@
 // this module alone sees them all.
 import ./conversation { Conversation, first_route }
 import ./endpoint { Config }
-import ./ledger { Ledger, Side }
+import ./ledger { Side }
 import ./machine { Drain, Machine }
 import ./network { Network }
 import ./pauses { Cause, Pause, Stopwatch }
@@ -13,11 +13,15 @@ import ./tally { Tally }
 // After the last event, a run is given up if this many timeouts pass with no progress.
 const patience = 1000
 
+// How many sessions a relay held.
+pub data Occupancy { most: Size, at_end: Size }
+
 pub data Outcome {
   ended_at: Duration,
   streams: List<(StreamId, Tally)>,
   pauses: List<Pause>,  // In the order that they began.
   drains: List<Drain>,  // Likewise.
+  relays: List<Occupancy>,
   packets_sent: Int,
   packets_lost: Int,
 }
@@ -67,7 +71,7 @@ fn World.new(script: Script, seed: Int) -> World {
   }
 
   for id, plan in script.sessions {
-    world.machines[plan.relay].relay.adopt(0s, id, first_route(plan), Ledger(plan.channels.size))
+    world.machines[plan.relay].open(id, first_route(plan), plan.channels.size)
     world.conversations.push(Conversation(config, id, plan))
     world.stopwatches.push(Stopwatch(id, first_route(plan)))
   }
@@ -159,16 +163,14 @@ fn World.deliver(edit self, packet: Packet, edit out: List<Packet>) {
       edit machine = @machines[leg.route.relay]
       if not machine.is_reachable() { return }
       is_asking = message is :join(_) and machine.relay.route_of(leg.session) != leg.route
-      machine.relay.receive(@now, leg, message, edit out)
+      machine.receive(@now, leg, message, edit out)
       if is_asking and machine.relay.route_of(leg.session) == leg.route {
         @joined.add((leg.session, leg.route))
       }
     }
     :to_peer(from, to, message) => {
       edit machine = @machines[to]
-      if machine.is_reachable() {
-        machine.relay.receive_from_peer(@now, from, message, edit out)
-      }
+      if machine.is_reachable() { machine.receive_from_peer(@now, from, message, edit out) }
     }
   }
 }
@@ -221,6 +223,10 @@ fn World.outcome(self, script: Script) -> Outcome {
     streams,
     pauses: @stopwatches.flat_map(watch => watch.pauses).sorted_by(pause => pause.start),
     drains: @machines.flat_map(machine => machine.drains).sorted_by(drain => drain.start),
+    relays: @machines.map(machine => Occupancy {
+      most: machine.most_sessions,
+      at_end: machine.relay.session_count(),
+    }),
     packets_sent: @network.sent,
     packets_lost: @network.lost,
   }

@@ -1,4 +1,5 @@
 import random
+import ./ledger { Ledger }
 import ./parser
 import ./pauses { Resumption }
 import ./protocol { Leg, Offer, ToEnd }
