@@ -12,6 +12,7 @@ pub type Machine {
   pub readonly relay: Relay,
   pub readonly most_sessions: Size = 0,  // The most that the relay has held at once.
   pub readonly drains: List<Drain> = [],
+  pub readonly is_off: Bool = false,  // Whether a roll has it switched off.
   drain_spells: Size = 0,
   crash_spells: Size = 0,
   isolation_spells: Size = 0,
@@ -22,7 +23,9 @@ pub fn Machine.new(id: RelayId, relay_count: Size, timing: Timing, capacity: Cap
   Machine { relay: Relay(id, relay_count, timing, capacity) }
 }
 
-pub fn Machine.is_reachable(self) -> Bool { @crash_spells == 0 and @isolation_spells == 0 }
+fn Machine.is_down(self) -> Bool { @crash_spells > 0 or @is_off }
+
+pub fn Machine.is_reachable(self) -> Bool { not @is_down() and @isolation_spells == 0 }
 
 pub fn Machine.open(edit self, id: SessionId, route: Route, channel_count: Size) {
   @relay.adopt(0s, id, route, Ledger(channel_count))
@@ -62,11 +65,18 @@ pub fn Machine.crash(edit self, now: Duration, change: Int) {
   }
 }
 
+pub fn Machine.switch_off(edit self) {
+  @relay = @relay.restarted()
+  @is_off = true
+}
+
+pub fn Machine.switch_on(edit self) { @is_off = false }
+
 pub fn Machine.drain(edit self, now: Duration, change: Int) {
   if @drain_spells == 0 { @drains.push(Drain { relay: @relay.id, start: now }) }
   @drain_spells += change
   @relay.set_draining(@drain_spells > 0)
-  if @crash_spells > 0 { @end_drain(:down(now)) }
+  if @is_down() { @end_drain(:down(now)) }
   if @relay.session_count() == 0 { @end_drain(:emptied(now)) }
   if @drain_spells == 0 { @end_drain(:called_off(now)) }
 }
@@ -77,7 +87,7 @@ fn Machine.end_drain(edit self, end: DrainEnd) {
 }
 
 pub fn Machine.tick(edit self, now: Duration, edit out: List<Packet>) {
-  if @crash_spells > 0 { return }
+  if @is_down() { return }
   @relay.tick(now, edit out)
   if @relay.session_count() == 0 { @end_drain(:emptied(now)) }
 }

@@ -194,3 +194,110 @@ test "any script has a summary, which counts sessions that were lost at once" wi
     expect run_command("--summary", input: script).stdout.contains("Pauses: 0, longest 0ms.\n")
   })
 }
+
+test "a roll takes each relay out in turn, however long they're off" with scenarios {
+  script = """
+    relays a b c
+    capacity a 2
+    capacity b 2
+    capacity c 2
+    session ops on a
+    channel ops/shell keys window 4K
+    session logs on b
+    session db on c
+    at 0ms type ops/shell up "uptime" every 50ms
+    at 100ms roll a b c off 2m within 10s
+    """
+  summary = """
+    relay  capacity  most  at end     off at    back at  roll
+    a             2     2       2      160ms  120,160ms  done
+    b             2     2       1  120,260ms  240,260ms  done
+    c             2     1       0  240,320ms  360,320ms  done
+
+    Pauses: 4, longest 30ms.
+    OK: every stream was received as it was sent.
+
+    """
+  expect_summary(script, summary, exit_code: 0)
+}
+
+test "a roll spreads sessions over the peers that have room" with scenarios {
+  script = """
+    relays a b c
+    capacity b 1
+    session s1 on a
+    session s2 on a
+    session s3 on c
+    at 100ms roll a off 1s within 5s
+    """
+  summary = """
+    relay  capacity  most  at end  off at  back at  roll
+    a             -     2       0   200ms  1,200ms  done
+    b             1     1       1       -        -  -
+    c             -     2       2       -        -  -
+
+    Pauses: 2, longest 30ms.
+    OK: every stream was received as it was sent.
+
+    """
+  expect_summary(script, summary, exit_code: 0)
+}
+
+test "a roll stops at a relay whose sessions have nowhere to go" with scenarios {
+  script = """
+    relays a b
+    capacity b 2
+    session s1 on a
+    session s2 on a
+    session s3 on b
+    at 100ms roll a b off 1s within 500ms
+    """
+  summary = """
+    relay  capacity  most  at end  off at  back at  roll
+    a             -     2       1       -        -  timed out
+    b             2     2       2       -        -  skipped
+
+    Pauses: 1, longest 30ms.
+    FAILED: maintenance stopped at a.
+
+    """
+  expect_summary(script, summary, exit_code: 1)
+}
+
+test "a relay that empties just as its time runs out has timed out" with scenarios {
+  script = """
+    relays a b
+    session s1 on a
+    at 100ms roll a off 1s within 60ms
+    """
+  summary = """
+    relay  capacity  most  at end  off at  back at  roll
+    a             -     1       0       -        -  timed out
+    b             -     1       1       -        -  -
+
+    Pauses: 1, longest 30ms.
+    FAILED: maintenance stopped at a.
+
+    """
+  expect_summary(script, summary, exit_code: 1)
+}
+
+test "a roll stops at a relay that's cut off when it should be back" with scenarios {
+  script = """
+    relays a b c
+    session s1 on a
+    at 100ms roll c a b off 1s within 5s
+    at 2s isolate a for 1s
+    """
+  summary = """
+    relay  capacity  most  at end   off at  back at  roll
+    a             -     1       0  1,160ms        -  not back
+    b             -     1       1        -        -  skipped
+    c             -     0       0    100ms  1,100ms  done
+
+    Pauses: 1, longest 30ms.
+    FAILED: maintenance stopped at a.
+
+    """
+  expect_summary(script, summary, exit_code: 1)
+}

@@ -2,7 +2,7 @@
 import ./channels { Kind, Terms }
 import ./ledger { Side }
 import ./protocol { Capacity, RelayId, SessionId, StreamId }
-import ./script { Action, ChannelPlan, Condition, Event, Payload, Script, SessionPlan }
+import ./script { Action, ChannelPlan, Condition, Event, Payload, RollPlan, Script, SessionPlan }
 import ./words { Mistake, expected }
 
 pub data ScriptError { line: Int, message: Text }
@@ -20,6 +20,7 @@ table Command | form: Str {
   drain       | "at TIME drain RELAY [for TIME]"
   crash       | "at TIME crash RELAY [for TIME]"
   isolate     | "at TIME isolate RELAY [for TIME]"
+  roll        | "at TIME roll RELAY... off TIME within TIME"
 }
 
 fn Command.misused(self) -> Mistake { Mistake { message: "expected `{@form}`" } }
@@ -155,7 +156,17 @@ fn Parser.read_event(edit self, at: Duration, verb: Str, rest: [Str]) {
       [relay, ..] = rest else fail Command.isolate.misused()
       @add_spell(at, :isolated(@relay(relay)), rest[1..], :isolate)
     }
-    else => fail expected("send, type, close, stall, drain, crash or isolate", verb)
+    "roll" => {
+      // The line is read from its end, since a relay may be called `off`.
+      [_, .., "off", off, "within", limit] = rest else fail Command.roll.misused()
+      @add_roll(
+        at,
+        rest[..rest.size - 4],
+        words.positive_duration(off),
+        words.positive_duration(limit),
+      )
+    }
+    else => fail expected("send, type, close, stall, drain, crash, isolate or roll", verb)
   }
 }
 
@@ -180,6 +191,27 @@ fn Parser.add_spell(edit self, at: Duration, condition: Condition, rest: [Str], 
     ["for", length] => @add_event(at + words.duration(length), :end(condition))
     else => fail command.misused()
   }
+}
+
+fn Parser.add_roll(
+  edit self,
+  at: Duration,
+  names: [Str],
+  time_off: Duration,
+  time_limit: Duration,
+) {
+  if @script.events.first_where(event => event.action is :roll(_)) is some(first) {
+    fail Mistake { message: "line {first.line} already has the script's one roll" }
+  }
+
+  var relays = List<RelayId>()
+  for name in names {
+    relay = @relay(name)
+    if relays.has(relay) { fail Mistake { message: "the roll names `{name}` twice" } }
+    relays.push(relay)
+  }
+
+  @add_event(at, :roll(RollPlan { relays, time_off, time_limit }))
 }
 
 fn Parser.add_event(edit self, at: Duration, action: Action) {

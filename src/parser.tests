@@ -87,3 +87,19 @@ test "a relay can't start with more sessions than its capacity, whichever line c
     == "5: `b` has 2 sessions, but a capacity of 1"
   expect complaint("capacity a 1\nsession t on a\nsession u on b") == "none"
 }
+
+test "a roll names its relays in order, whatever they're called" {
+  expect events("relays off within\nat 1s roll b off within a off 2m within 5s")
+    == [(1s, :roll(RollPlan { relays: [1, 2, 3, 0], time_off: 2m, time_limit: 5s }))]
+}
+
+test "a roll that can't be played is refused" {
+  expect complaint("at 9s roll a off 1s within 1s\nat 0s roll b off 1s within 1s")
+    == "5: line 4 already has the script's one roll"
+  expect complaint("at 0s roll " + each("", "off 1s within 1s", "a off 1s", "a within 1s off 1s"))
+    == "4: expected `at TIME roll RELAY... off TIME within TIME`"
+  expect complaint("at 0s roll a z off 1s within 1s") == "4: no relay `z` is declared above"
+  expect complaint("at 0s roll a b a off 1s within 1s") == "4: the roll names `a` twice"
+  expect complaint("at 0s roll a " + each("off 0s within 1s", "off 1s within 0s"))
+    == "4: expected a time of at least 1ms, but found `0s`"
+}

@@ -2,6 +2,7 @@
 import unicode
 import ./machine { DrainEnd }
 import ./pauses { Pause }
+import ./roll { TurnEnd }
 import ./script { Script }
 import ./simulation { Outcome }
 import ./tally { Tally }
@@ -13,7 +14,7 @@ pub fn format(script: Script, outcome: Outcome) -> Text {
     pause_table(script, outcome),
     session_table(script, outcome),
     stream_table(script, outcome),
-    run_line(outcome) + verdict(outcome),
+    run_line(outcome) + verdict(script, outcome),
   ]
   sections.filter(section => not section.is_empty()).join("\n")
 }
@@ -27,7 +28,7 @@ pub fn summary(script: Script, outcome: Outcome) -> Text {
   }
 
   pauses = "Pauses: {outcome.pauses.size.with_commas()}, longest {longest}.\n"
-  relay_table(script, outcome) + "\n" + pauses + verdict(outcome)
+  relay_table(script, outcome) + "\n" + pauses + verdict(script, outcome)
 }
 
 fn drain_list(script: Script, outcome: Outcome) -> Text {
@@ -52,10 +53,21 @@ fn relay_table(script: Script, outcome: Outcome) -> Text {
   for id, held in outcome.relays {
     capacity = script.capacities.get(id)?.with_commas() else "-"
     counts = [held.most.with_commas(), held.at_end.with_commas()]
-    rows.push([script.relays[id], capacity] + counts + ["-", "-", "-"])
+    turn = outcome.turns.first_where(each => each.relay == id)
+    rows.push([script.relays[id], capacity] + counts + turn_cells(turn?.end))
   }
 
   headed(["relay", "capacity", "most", "at end", "off at", "back at", "roll"], "lrrrrrl", rows)
+}
+
+fn turn_cells(end: TurnEnd?) -> List<Text> {
+  match end {
+    some(:done(off_at, back_at)) => [time(off_at), time(back_at), "done"]
+    some(:timed_out) => ["-", "-", "timed out"]
+    some(:not_back(off_at)) => [time(off_at), "-", "not back"]
+    some(:skipped) => ["-", "-", "skipped"]
+    none => ["-", "-", "-"]
+  }
 }
 
 fn pause_table(script: Script, outcome: Outcome) -> Text {
@@ -124,7 +136,7 @@ fn run_line(outcome: Outcome) -> Text {
   "The run took {time(outcome.ended_at)}, and the network lost {packets} packets.\n"
 }
 
-fn verdict(outcome: Outcome) -> Text {
+fn verdict(script: Script, outcome: Outcome) -> Text {
   if outcome.is_success() { return "OK: every stream was received as it was sent.\n" }
 
   broken = outcome.streams.count(((_, tally)) => not tally.is_intact())
@@ -141,6 +153,10 @@ fn verdict(outcome: Outcome) -> Text {
 
   if stuck > 0 {
     problems.push(stuck.with_noun("relay", "relays") + " not drained")
+  }
+
+  if outcome.turns.first_where(turn => turn.end is not :done(_, _)) is some(stopped) {
+    problems.push("maintenance stopped at {script.relays[stopped.relay]}")
   }
 
   "FAILED: {problems.join(", ")}.\n"

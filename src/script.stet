@@ -16,7 +16,18 @@ pub data SessionPlan { name: Text, relay: RelayId, channels: List<ChannelPlan> =
 pub data ChannelPlan { name: Text, terms: Terms }
 pub data Event { at: Duration, line: Int, action: Action }
 
-pub type Action = send(StreamId, Payload) | close(StreamId) | begin(Condition) | end(Condition)
+pub type Action =
+  | send(StreamId, Payload)
+  | close(StreamId)
+  | begin(Condition)
+  | end(Condition)
+  | roll(RollPlan)  // A script has at most one.
+
+pub data RollPlan {
+  relays: List<RelayId>,
+  time_off: Duration,
+  time_limit: Duration,  // How long each relay has to empty.
+}
 
 pub type Payload = text(Text) | filler(Size)
 
@@ -34,7 +45,9 @@ pub type Condition =
   | isolated(RelayId)  // The relay runs, but no packet gets in or out.
   | stalled(StreamId)  // The application doesn't read the stream.
 
-pub fn Script.plans_maintenance(self) -> Bool { not @capacities.is_empty() }
+pub fn Script.plans_maintenance(self) -> Bool {
+  not @capacities.is_empty() or @events.any(event => event.action is :roll(_))
+}
 
 pub fn Script.channel(self, stream: StreamId) -> read ChannelPlan {
   @sessions[stream.session].channels[stream.channel]

@@ -7,6 +7,7 @@ import ./machine { Drain, Machine }
 import ./network { Network }
 import ./pauses { Cause, Pause, Stopwatch }
 import ./protocol { Packet, Route, SessionId, StreamId, Timing }
+import ./roll { Roll, Turn }
 import ./script { Action, Condition, Script }
 import ./tally { Tally }
 
@@ -22,6 +23,7 @@ pub data Outcome {
   pauses: List<Pause>,  // In the order that they began.
   drains: List<Drain>,  // Likewise.
   relays: List<Occupancy>,
+  turns: List<Turn>,  // One for each relay of the roll, if there was one.
   packets_sent: Int,
   packets_lost: Int,
 }
@@ -30,11 +32,13 @@ pub fn Outcome.is_success(self) -> Bool {
   claim result
     == ((every stream in @streams { stream.1.is_intact() })
       and (every pause in @pauses { pause.resumed is not none })
-      and (every drain in @drains { drain.end is not none }))
+      and (every drain in @drains { drain.end is not none })
+      and (every turn in @turns { turn.end is :done(_, _) }))
 
   @streams.all(((_, tally)) => tally.is_intact())
     and @pauses.all(pause => pause.resumed is not none)
     and @drains.all(drain => drain.end is not none)
+    and @turns.all(turn => turn.end is :done(_, _))
 }
 
 type World {
@@ -42,6 +46,7 @@ type World {
   now: Duration = 0s,
   network: Network,
   machines: List<Machine>,
+  roll: Roll? = none,
   conversations: List<Conversation> = [],
   stopwatches: List<Stopwatch> = [],
   joined: Set<(SessionId, Route)> = Set(),  // The routes that a client asked for and was given.
@@ -85,6 +90,7 @@ fn World.apply(edit self, action: Action) {
     :close(stream) => @conversations[stream.session].close(stream)
     :begin(condition) => @count_spell(condition, 1)
     :end(condition) => @count_spell(condition, -1)
+    :roll(plan) => @roll = Roll.begin(@now, plan, edit @machines)
   }
 }
 
@@ -98,14 +104,19 @@ fn World.count_spell(edit self, condition: Condition, change: Int) {
 }
 
 fn World.step(edit self) {
+  if edit @roll is some(roll) { roll.before_tick(@now, edit @machines) }
   @run_nodes()
   for id in 0..@stopwatches.size { @observe(id) }
+  if edit @roll is some(roll) { roll.after_tick(@now, edit @machines) }
   @now += 1ms
 }
 
-// Runs on until the work is done and the pauses then under way have ended, or progress stops.
+// Plays the rest of any roll. Then it runs on until the work is done and the pauses then under way
+// have ended, or progress stops.
 fn World.finish(edit self) {
   @step()
+  while @roll is some(roll) and not roll.is_over() { @step() }
+
   var least_left = @work_left(), progress_at = @now
   while least_left > 0 {
     if @has_lost_patience(progress_at) { return }
@@ -227,6 +238,7 @@ fn World.outcome(self, script: Script) -> Outcome {
       most: machine.most_sessions,
       at_end: machine.relay.session_count(),
     }),
+    turns: @roll?.turns else [],
     packets_sent: @network.sent,
     packets_lost: @network.lost,
   }

@@ -58,6 +58,12 @@ pub fn duration(word: Str) -> Duration {
   Duration.checked_from_micros(micros) else fail too_large(word)
 }
 
+pub fn positive_duration(word: Str) -> Duration {
+  length = duration(word)
+  if length == 0ms { fail expected("a time of at least 1ms", word) }
+  length
+}
+
 pub fn size(word: Str) -> Size {
   units = [("", 1), ("K", 1 << 10), ("M", 1 << 20), ("G", 1 << 30)]
   Size.of(scaled(word, units, "a size such as 500, 64K, 2M or 1G")) else fail too_large(word)
