@@ -301,3 +301,35 @@ test "a roll stops at a relay that's cut off when it should be back" with scenar
     """
   expect_summary(script, summary, exit_code: 1)
 }
+
+test "a whole report has the table after the drains, and a stopped roll as its last problem"
+    with scenarios {
+  report = """
+    b began to drain at 10ms, and was down at 20ms.
+
+    relay  capacity  most  at end  off at  back at  roll
+    a             -     0       0       -        -  skipped
+    b         1,000     1       0    20ms        -  not back
+
+    paused at  session  cause  from  to    pause
+         20ms  s        crash  b     -   unended
+
+    session  pauses  longest    total
+    s             1  unended  unended
+
+    The run took 61,021ms, and the network lost 0 of 6,101 packets.
+    FAILED: 1 session still paused, maintenance stopped at b.
+
+    """
+  script = """
+    relays a b
+    capacity b 1000
+    session s on b
+    at 0ms crash a
+    at 10ms roll b a off 1s within 1s
+    at 20ms crash b
+    """
+  with_tool(() => {
+    expect run_command("", input: script) == CommandResult { exit_code: 1, stdout: report }
+  })
+}

@@ -1,0 +1,71 @@
+// Takes relays out for maintenance, one after another. Like the engineer that it stands for, it
+// works on the machines from outside, and sends no packets.
+import ./machine { Machine }
+import ./protocol { RelayId }
+import ./script { RollPlan }
+
+pub data Turn { relay: RelayId, end: TurnEnd }
+
+pub type TurnEnd =
+  | done(off_at: Duration, back_at: Duration)
+  | timed_out
+  | not_back(off_at: Duration)
+  | skipped
+
+type Stage = draining(relay: RelayId, since: Duration) | off(relay: RelayId, since: Duration) | over
+
+pub type Roll {
+  plan: RollPlan,
+  stage: Stage = :over,
+  pub readonly turns: List<Turn> = [],  // Those that have ended, in order.
+}
+
+pub fn Roll.begin(now: Duration, plan: RollPlan, edit machines: List<Machine>) -> Roll {
+  var roll = Roll { plan }
+  roll.begin_turn(now, edit machines)
+  roll
+}
+
+pub fn Roll.is_over(self) -> Bool { @stage is :over }
+
+fn Roll.begin_turn(edit self, now: Duration, edit machines: List<Machine>) {
+  relay = @plan.relays.get(@turns.size) else return
+  machines[relay].drain(now, 1)
+  @stage = :draining(relay, now)
+}
+
+// Ends a turn whose time is up. It's called after the script's events for `now`.
+pub fn Roll.before_tick(edit self, now: Duration, edit machines: List<Machine>) {
+  match @stage {
+    :draining(relay, since) => if now - since >= @plan.time_limit {
+      @end_turn(now, Turn { relay, end: :timed_out }, edit machines)
+    }
+    :off(relay, since) => if now - since >= @plan.time_off {
+      machines[relay].switch_on()
+      end: TurnEnd = if machines[relay].is_reachable() {
+        :done(since, now)
+      } else {
+        :not_back(since)
+      }
+
+      @end_turn(now, Turn { relay, end }, edit machines)
+    }
+    :over => {}
+  }
+}
+
+fn Roll.end_turn(edit self, now: Duration, turn: Turn, edit machines: List<Machine>) {
+  machines[turn.relay].drain(now, -1)
+  @turns.push(turn)
+  @stage = :over
+  if turn.end is :done(_, _) { return @begin_turn(now, edit machines) }
+  for relay in @plan.relays[@turns.size..] { @turns.push(Turn { relay, end: :skipped }) }
+}
+
+// Switches the draining relay off if the tick has left it empty.
+pub fn Roll.after_tick(edit self, now: Duration, edit machines: List<Machine>) {
+  :draining(relay, _) = @stage else return
+  if machines[relay].relay.session_count() > 0 { return }
+  machines[relay].switch_off()
+  @stage = :off(relay, now)
+}
