@@ -1,6 +1,8 @@
 // Plays generated scripts, in which several sessions and relays act at once on a bad network. Every
 // fault is temporary, so every run has to succeed.
 import random
+import ./parser
+import ./script { RollPlan }
 import ./stories { Millis, Percent, RelayCount, Scale, Story, hop_time }
 
 test "every stream survives drains, crashes and isolations on a bad network" (
@@ -127,4 +129,45 @@ test "with no loss, a lone drain pauses just as many sessions as its peers have 
   for n in 0..places.size + 2 { story.add("session s0.{n} on r0") }
   story.add("at 0ms drain r0 for {(places.size + 2) * (6 * (delay + jitter) + 20)}ms")
   expect story.play(seed).pauses.filter_map(pause => pause.resumed?.relay).sorted() == places
+}
+
+test "every stream survives on relays that have little room, and none holds too many" (
+  seed: Int,
+  relay_count: RelayCount,
+  loss: Percent,
+  repeat: Percent,
+  delay: Millis,
+  jitter: Millis,
+) {
+  set_time_limit(120s)
+  var rng = random.new(seed), story = Story(relay_count)
+  story.add("network loss {loss}% repeat {repeat}% delay {delay}ms jitter {jitter}ms")
+  story.add_sessions(edit rng, :small)
+  for n in 0..rng.below(6) { story.add("session idle{n} on r{rng.below(relay_count)}") }
+  story.add_capacities(edit rng)
+  story.add_spells(edit rng)
+  outcome = story.play(seed)
+  for relay, capacity in parser.parse(story.script).capacities {
+    expect outcome.relays[relay].at_end <= outcome.relays[relay].most <= capacity
+  }
+}
+
+test "a roll finishes on a bad network, if the other relays have just enough room" (
+  seed: Int,
+  peers: RelayCount,
+  loss: Percent,
+  delay: Millis,
+  jitter: Millis,
+) {
+  set_time_limit(120s)
+  var rng = random.new(seed), story = Story(peers + 1)
+  story.add("network loss {loss}% repeat 10% delay {delay}ms jitter {jitter}ms")
+  capacity = rng.between(1, 2)
+  for relay in 0..=peers { story.add("capacity r{relay} {capacity}") }
+  for n in 0..peers * capacity { story.add("session s{n} on r{n % (peers + 1)}") }
+  relays = story.roll_order(edit rng)
+  story.add_roll(0ms, RollPlan { relays, time_off: 1ms * rng.between(1, 200), time_limit: 5m })
+  outcome = story.play(seed)
+  expect outcome.turns.map(turn => turn.relay) == relays
+  expect outcome.pauses.all(pause => pause.cause is :drain | :silence)
 }

@@ -2,8 +2,11 @@ import random
 import ./ledger { Ledger }
 import ./parser
 import ./pauses { Resumption }
-import ./protocol { Leg, Offer, ToEnd }
-import ./stories { Millis, RelayCount, Story }
+import ./protocol { Leg, Offer, RelayId, ToEnd }
+import ./report
+import ./roll { TurnEnd }
+import ./script { RollPlan }
+import ./stories { Millis, Percent, RelayCount, Story }
 
 // One session on relay a, which sends a file for about 100 ms.
 const upload = """
@@ -318,4 +321,98 @@ test "however long any nodes were cut off, a session flows within ten timeouts o
     mended.run_for(timeout * 10, deaf: [])
     expect mended.flowing_route(0)?.relay == survivor
   }
+}
+
+// A slow model of a roll: an engineer who watches the relays, and drains and crashes them by hand.
+// The script's events up to `world.now` have always been applied.
+type Engineer { script: Script, world: World }
+
+fn Engineer.apply_events(edit self) {
+  for event in @script.events {
+    if event.at == @world.now { @world.apply(event.action) }
+  }
+}
+
+fn Engineer.wait_until(edit self, time: Duration) {
+  while @world.now < time {
+    @world.step()
+    @apply_events()
+  }
+}
+
+// Returns the millisecond in which the relay held no sessions, and crashes it before the next.
+fn Engineer.crash_once_empty(edit self, relay: RelayId, deadline: Duration) -> Duration? {
+  while @world.now < deadline {
+    now = @world.now
+    @world.step()
+    is_empty = @world.machines[relay].relay.session_count() == 0
+    if is_empty { @world.apply(:begin(:crashed(relay))) }
+    @apply_events()
+    if is_empty { return now }
+  }
+
+  none
+}
+
+fn Engineer.service(edit self, relay: RelayId, plan: RollPlan) -> TurnEnd {
+  var end = TurnEnd.timed_out
+  @world.apply(:begin(:draining(relay)))
+  if @crash_once_empty(relay, @world.now + plan.time_limit) is some(off_at) {
+    @wait_until(off_at + plan.time_off)
+    @world.apply(:end(:crashed(relay)))
+    end = if @world.machines[relay].is_reachable() {
+      :done(off_at, @world.now)
+    } else {
+      :not_back(off_at)
+    }
+  }
+
+  @world.apply(:end(:draining(relay)))
+  end
+}
+
+fn roll_by_hand(script: Script, seed: Int, start: Duration, plan: RollPlan) -> Outcome {
+  var engineer = Engineer { script, world: World(script, seed) }, turns = List<Turn>()
+  engineer.apply_events()
+  engineer.wait_until(start)
+  for relay in plan.relays {
+    is_stopped = turns.any(turn => turn.end is not :done(_, _))
+    turns.push(Turn {
+      relay,
+      end: if is_stopped { :skipped } else { engineer.service(relay, plan) },
+    })
+  }
+
+  engineer.wait_until(script.events.last()?.at else 0ms)
+  engineer.world.finish()
+  Outcome { ..engineer.world.outcome(script), turns }
+}
+
+test "a roll gives the same report as draining and crashing each relay by hand" (
+  seed: Int,
+  relay_count: RelayCount,
+  loss: Percent?,
+  delay: Millis,
+  jitter: Millis,
+) {
+  set_time_limit(120s)
+  var rng = random.new(seed), story = Story(relay_count)
+  story.add("network loss {loss else 0}% repeat 10% delay {delay}ms jitter {jitter}ms")
+  story.add_sessions(edit rng, :small)
+  story.add_capacities(edit rng)
+  story.add_spells(edit rng)
+  start = 1ms * rng.below(400)
+  plan = RollPlan {
+    relays: story.roll_order(edit rng),
+    time_off: 1ms * rng.between(1, 200),
+    time_limit: 1ms * rng.between(1, 800),
+  }
+
+  by_hand = roll_by_hand(parser.parse(story.script), seed, start, plan)
+  story.add_roll(start, plan)
+  script = parser.parse(story.script)
+  outcome = run(script, seed)
+  expect report.format(script, outcome) == report.format(script, by_hand)
+  expect outcome.streams.all(((_, tally)) => tally.is_intact())
+  expect outcome.pauses.all(pause => pause.resumed is not none)
 }

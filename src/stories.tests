@@ -1,6 +1,8 @@
 // Generates scripts of sessions, traffic and faults, for other tests to play.
 import random
 import ./parser
+import ./protocol { RelayId }
+import ./script { RollPlan }
 import ./simulation
 
 pub type Percent = Int where 0 <= it <= 40
@@ -67,6 +69,28 @@ pub fn Story.add_sessions(edit self, edit rng: random.Rng, scale: Scale) {
       for direction in ["up", "down"] { @add_stream(edit rng, "{path} {direction}", window) }
     }
   }
+}
+
+// Leaves most relays with little or no room beyond the sessions that they start with.
+pub fn Story.add_capacities(edit self, edit rng: random.Rng) {
+  sessions = parser.parse(@script).sessions
+  for relay in 0..@relay_count {
+    held = sessions.count(plan => plan.relay == relay)
+    if rng.chance(0.9) { @add("capacity r{relay} {max(held + rng.below(2), 1)}") }
+  }
+}
+
+// Some of the relays, in any order.
+pub fn Story.roll_order(self, edit rng: random.Rng) -> List<RelayId> {
+  var order = List.filled_by(@relay_count, id => RelayId(id))
+  rng.shuffle(edit order)
+  order.truncate(rng.between(1, @relay_count))
+  order
+}
+
+pub fn Story.add_roll(edit self, at: Duration, plan: RollPlan) {
+  names = plan.relays.map(relay => "r{relay}").join(" ")
+  @add("at {at.ms()}ms roll {names} off {plan.time_off.ms()}ms within {plan.time_limit.ms()}ms")
 }
 
 // Every spell ends, so the run can still succeed.
