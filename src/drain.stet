@@ -45,6 +45,12 @@ spec fn Relay.has_live_peer(self, now: Duration) -> Bool {
   any id, _ in @peers { @can_move_to(now, id) }
 }
 
+spec fn Relay.is_best_peer(self, now: Duration, id: RelayId) -> Bool {
+  @can_move_to(now, id) and every other, peer in @peers {
+    if @can_move_to(now, other) { @peers[id].load <= peer.load }
+  }
+}
+
 spec fn Relay.is_quietest(self, id: SessionId) -> Bool {
   @sessions.get(id) is some(chosen)
     and every _, other in @sessions { chosen.recent_bytes <= other.recent_bytes }
@@ -71,7 +77,7 @@ spec fn has_pause(out: [Packet], from: Size, leg: Leg) -> Bool {
 
 // Whether a tick since `before`, which sent `out[from..]`, has kept the order of a drain. A move
 // goes on until its deadline. The next starts as soon as there's a peer to take a session, by
-// pausing both ends of the quietest.
+// pausing both ends of the quietest, for the least loaded of those peers.
 spec fn Relay.drains_in_order(
   self,
   before: Relay,
@@ -90,6 +96,7 @@ spec fn Relay.drains_in_order(
   @move is some(move)
     and @moving() == move.session
     and @is_quietest(move.session)
+    and before.is_best_peer(now, move.peer)
     and has_pause(out, from, Leg { session: move.session, side: :client, route: move.leaving })
     and has_pause(out, from, Leg { session: move.session, side: :host, route: move.leaving })
 }
@@ -132,6 +139,9 @@ fn Relay.poll_peers(edit self, now: Duration, edit out: List<Packet>) {
 fn Relay.plan_move(self, now: Duration) -> Move? {
   // No session here is quieter than the one that moves.
   claim if result is some(move) { @is_quietest(move.session) }
+
+  // It goes to the least loaded peer that has room.
+  claim if result is some(move) { @is_best_peer(now, move.peer) }
 
   // There's a move whenever there's a session, and a peer to take it.
   claim (result is not none) == (not @sessions.is_empty() and @has_live_peer(now))
@@ -258,10 +268,30 @@ pub fn Relay.receive_from_peer(
   claim every i in old out.size..out.size {
     out[i] is :to_peer(_, _, answer) and match answer {
       :accepted(id, route, _) => @route_of(id) is some(held) and held >= route
-      :refused(id, _, _) => @is_draining or (@capacity == @sessions.size and not @sessions.has(id))
+      :refused(id, _, _) => @is_closed_to(id)
       :load(_, _) => not @is_draining
       :poll | :offer(_) => false
     }
+  }
+
+  // Each answer gives the room that's left once the message has been dealt with.
+  claim every i in old out.size..out.size {
+    out[i] is :to_peer(_, _, answer) and match answer.room() {
+      some(room) => room.at == now and @capacity == @sessions.size + room.places
+      none => @capacity is none
+    }
+  }
+
+  // It believes a peer that says that it's full, unless that peer has said more since.
+  claim if message.room() is some(room) and room.places <= 0 {
+    @rooms.get(from) is some(known) and (known.places <= 0 or known.at > room.at)
+  }
+
+  // Only a later answer of its own can show that a full peer has room again.
+  claim every id, before in old @rooms {
+    @rooms.get(id) is some(known)
+      and (known.places <= before.places
+        or (id == from and message.room() == known and known.at > before.at))
   }
 
   spec owes_answer = message is :offer(_) or (message is :poll and not old @is_draining)

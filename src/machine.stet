@@ -18,6 +18,15 @@ pub type Machine {
   isolation_spells: Size = 0,
   crashed_at: Duration? = none,
 }
+  // The most that it reports is never less than it holds, nor more than its capacity.
+  claim @relay.session_count() <= @most_sessions
+  claim if @relay.capacity is some(capacity) { @most_sessions <= capacity }
+  claim every method {
+    @most_sessions == max(old @most_sessions, @relay.session_count())
+  }
+
+  // Only a roll switches it off or on.
+  claim every method except [switch_off, switch_on] { @is_off == old @is_off }
 
 pub fn Machine.new(id: RelayId, relay_count: Size, timing: Timing, capacity: Capacity?) -> Machine {
   Machine { relay: Relay(id, relay_count, timing, capacity) }
@@ -66,6 +75,8 @@ pub fn Machine.crash(edit self, now: Duration, change: Int) {
 }
 
 pub fn Machine.switch_off(edit self) {
+  proved require @relay.session_count() == 0
+
   @relay = @relay.restarted()
   @is_off = true
 }

@@ -31,6 +31,10 @@ pub type Relay {
   poll_due_at: Duration = 0s,
   move: Move? = none,
 }
+  // It never holds more sessions than its capacity, and nothing changes that.
+  claim if @capacity is some(capacity) { @sessions.size <= capacity }
+  claim every method except [session] { @capacity == old @capacity }
+
   // A draining relay never gains a session, so once it's empty it stays empty.
   claim every method except [session] {
     if old @is_draining {
@@ -38,16 +42,26 @@ pub type Relay {
     }
   }
 
+  // Only a peer's own answer can show that it has more room than it had.
+  claim every method except [session, receive_from_peer, note_room] {
+    every id, before in old @rooms {
+      @rooms.get(id) is some(known) and known.places <= before.places
+    }
+  }
+
   // Only the engineer begins or ends a drain.
   claim every method except [session, set_draining] { @is_draining == old @is_draining }
 
 pub fn Relay.new(id: RelayId, relay_count: Size, timing: Timing, capacity: Capacity?) -> Relay {
+  claim result.capacity == capacity
+
   Relay { id, relay_count, timing, capacity }
 }
 
 // What's left after a crash: just the relay's settings.
 pub fn Relay.restarted(self) -> Relay {
   claim result.sessions.is_empty() and result.is_draining == @is_draining
+  claim result.capacity == @capacity
 
   Relay { ..Relay(@id, @relay_count, @timing, @capacity), is_draining: @is_draining }
 }
@@ -110,6 +124,11 @@ spec fn Relay.takes_nothing_back(self, before: Relay) -> Bool {
       if rival.relay != held.relay and rival > held { rival > session.route }
     }
   }
+}
+
+// Whether it has to turn the session away.
+spec fn Relay.is_closed_to(self, id: SessionId) -> Bool {
+  @is_draining or (@capacity == @sessions.size and not @sessions.has(id))
 }
 
 // Starts to carry a session, unless it already does so on this route or a later one, or it's
@@ -198,6 +217,11 @@ pub fn Relay.receive(edit self, now: Duration, leg: Leg, message: ToRelay, edit 
   }
 
   claim (message is :join(_) and not old @is_draining) or @takes_nothing_back(old self)
+
+  // It takes a client that's searching whenever it can, so a full relay still resumes its own.
+  claim if message is :join(_) and not (old self).is_closed_to(leg.session) {
+    @route_of(leg.session) is some(held) and held >= leg.route
+  }
 
   // Only a join may name a route that isn't in use here. Anything else is a straggler.
   if message is not :join(_) and @route_of(leg.session) != leg.route { return }

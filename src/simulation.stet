@@ -51,6 +51,18 @@ type World {
   stopwatches: List<Stopwatch> = [],
   joined: Set<(SessionId, Route)> = Set(),  // The routes that a client asked for and was given.
 }
+  // A roll never has two relays out at once.
+  claim every a, first in @machines {
+    every b, second in @machines {
+      if first.is_off and second.is_off { a == b }
+    }
+  }
+
+  // This says why.
+  claim match @roll {
+    some(roll) => roll.accounts_for(@machines)
+    none => every machine in @machines { not machine.is_off }
+  }
 
 pub fn run(script: Script, seed: Int) -> Outcome {
   var world = World(script, seed)
@@ -90,7 +102,10 @@ fn World.apply(edit self, action: Action) {
     :close(stream) => @conversations[stream.session].close(stream)
     :begin(condition) => @count_spell(condition, 1)
     :end(condition) => @count_spell(condition, -1)
-    :roll(plan) => @roll = Roll.begin(@now, plan, edit @machines)
+    :roll(plan) => {
+      if @roll is not none { panic("the parser refuses a second roll") }
+      @roll = Roll.begin(@now, plan, edit @machines)
+    }
   }
 }
 
