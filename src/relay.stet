@@ -281,7 +281,7 @@ pub fn Relay.tick(edit self, now: Duration, edit out: List<Packet>) {
     @halving_due_at = now + half_life
   }
 
-  @drain(now, edit out)
+  if @is_draining or @move is not none { @drain(now, edit out) }
   @remind_silent_ends(now, edit out)
 }
 
