@@ -1,5 +1,6 @@
 #!/bin/sh
 # Drains a relay under a transfer of 256 MiB, and then one that has 400 sessions on a lossy network.
+# Then it rolls through a full fleet.
 set -eu
 
 "$PROGRAM" > out <<'END'
@@ -28,3 +29,19 @@ grep -Eq '^s/file up +268,435,456 +268,435,456 +0 .* same$' out
 } | "$PROGRAM" > out
 grep -q '^a began to drain at 100ms, and was empty' out
 test "$(grep -c ' same$' out)" = 800
+
+# The fleet has just enough room for its 200 sessions while any one relay is out.
+{
+  echo 'relays a b c'
+  echo 'network delay 30ms'
+  for relay in a b c; do echo "capacity $relay 100"; done
+  for n in $(seq 100); do
+    echo "session a$n on a"
+    echo "session b$n on b"
+    echo "channel a$n/shell keys window 4K"
+    echo "at ${n}ms type a$n/shell up \"hello world\" every 5s"
+  done
+  echo 'at 100ms roll a b c off 10s within 1m'
+} | "$PROGRAM" --summary > out
+test "$(grep -Ec '^[abc] +100 +100 .* done$' out)" = 3
+grep -q '^Pauses: 300, longest 90ms.$' out
