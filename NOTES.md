@@ -41,7 +41,8 @@ None.
   client that has lost its relay waits until there's room somewhere.
 - A drain picks the least loaded peer with room, and pauses nothing for one that it knows is full or
   has just filled. It knows what the peer's latest answer said. No place is reserved, so a move whose
-  place is taken meanwhile is refused, and fails like any other.
+  place is taken meanwhile is refused, and fails like any other. A session that leaves while it's on
+  offer is taken to have used a place, until the peer says otherwise.
 - A roll gives each of its relays a turn, in order. The relay drains, is switched off in the
   millisecond that it holds no sessions, and is back after the `off` time, when the next turn begins.
 - A relay that isn't empty before `within` has passed is `timed out`, and stays on. One that the

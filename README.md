@@ -35,8 +35,11 @@ That prints:
 
 With no file, it reads standard input. `--seed N` gives the network different luck, and the same
 seed always gives the same run. It exits with 0 if all is well, with 1 if a stream is wrong or
-incomplete, a session is left paused or a drain never ends, with 2 for a bad script or option, and
-with 3 if the report can't be written, or 141 if that's because a pipe has closed.
+incomplete, a session is left paused, a drain never ends or a roll stops, with 2 for a bad script or
+option, and with 3 if the report can't be written, or 141 if that's because a pipe has closed.
+
+`--summary` prints only a table of the relays, a count of the pauses and the verdict. A script that
+has a capacity or a roll gets that table in its full report too, after the drains.
 
 ## Scripts
 A session joins a client to a host. Each of its channels is two streams: `up` from the client and
@@ -46,6 +49,7 @@ same time happen in the order of their lines. A word that starts with `#` begins
 | Line | Meaning |
 |-|-|
 | `relays alpha beta` | Declares relays. |
+| `capacity alpha 100` | The relay holds at most that many sessions. By default it has no limit. |
 | `network delay 10ms jitter 3ms loss 1% repeat 1% rate 1K` | Sets any of these for the whole run. The first four apply to each hop, and `rate` is the bytes that an endpoint may send in a millisecond. By default the delay is 10ms, the rate is 1K and the rest are 0. |
 | `session ops on alpha` | Declares a session that's already open on a relay. |
 | `channel ops/shell keys window 4K` | Declares a `keys` or a `bulk` channel. The window limits the unread bytes in each direction. |
@@ -56,13 +60,41 @@ same time happen in the order of their lines. A word that starts with `#` begins
 | `at 1s drain alpha for 5m` | The relay moves its sessions away, and takes no new ones. |
 | `at 1s crash alpha for 2s` | The relay stops, and forgets every session. |
 | `at 1s isolate alpha for 2s` | The relay runs on, but no packet gets in or out. |
+| `at 1s roll alpha beta off 2m within 10s` | Takes each relay out in turn. A script has at most one roll. |
 
-Without `for`, the last four go on to the end. Times are whole numbers of `ms`, `s`, `m` or `h`.
-Sizes are bytes, or `K`, `M` or `G` in powers of 1,024.
+Without `for`, a stall, drain, crash or isolation goes on to the end. Times are whole numbers of
+`ms`, `s`, `m` or `h`. Sizes are bytes, or `K`, `M` or `G` in powers of 1,024. A relay can't be given
+two capacities, or start with more sessions than its capacity.
 
 The simulation steps through every millisecond. As a guide, it takes 10 to 20 seconds to play a 1 GiB
 transfer, a day of one idle session, or the drain of 1,000 sessions. It needs about 8 bytes of memory
-for each byte in flight, so filling a window of 256M takes 2 GB.
+for each byte in flight, so filling a window of 256M takes 2 GB. A roll is played to its end, so
+with 200 sessions, each minute of its turns takes about half a second.
+
+## Rolling maintenance
+In its turn, a relay drains, and is switched off in the millisecond that it holds no sessions. After
+the `off` time it's back in service and `done`, and the next turn begins. This script:
+
+    relays a b c
+    capacity b 1
+    session s1 on a
+    session s2 on a
+    session s3 on c
+    at 100ms roll a off 1s within 5s
+
+has this `--summary`, in which `most` and `at end` count the sessions held:
+
+    relay  capacity  most  at end  off at  back at  roll
+    a             -     2       0   200ms  1,200ms  done
+    b             1     1       1       -        -  -
+    c             -     2       2       -        -  -
+
+    Pauses: 2, longest 30ms.
+    OK: every stream was received as it was sent.
+
+A relay that isn't empty before `within` has passed is `timed out`, and stays on. One that the script
+has crashed or isolated when its time off ends is `not back`. Either stops the roll and fails the
+run, and the later relays are `skipped`.
 
 ## How a session moves
 Endpoints keep each byte until the far end acknowledges it. A relay keeps only a ledger: how much of
@@ -70,15 +102,20 @@ each stream has been received, how much its sender may send, and whether it has 
 
 1. A draining relay polls its peers, and picks the session with the least recent traffic.
 2. It pauses both ends, and goes on forwarding until what's in flight has arrived.
-3. It offers the ledger to the least loaded peer, and resumes the session itself if that fails.
+3. It offers the ledger to the least loaded peer with room, and resumes the session itself if that
+   fails.
 4. The peer tells both ends to resume. They send whatever isn't acknowledged, keystrokes first.
 
 If a relay goes silent, the client asks the others in turn, and one starts with a blank ledger. When
 two relays claim a session, both ends follow the later route. A relay that resumes a session itself
 loses to any that the ends have moved on to.
 
+A full relay turns away offers and clients, except for sessions that it holds. Its answers to a peer
+say how much room it has left and when, so a drain pauses nothing for a peer that it knows is full.
+No place is reserved, so if two drains want the last one, the second is refused after a pause.
+
 The nodes' rules are in src/relay.stet, src/drain.stet and src/endpoint.stet, and their packets are
-in src/protocol.stet. src/simulation.stet drives them.
+in src/protocol.stet. src/simulation.stet drives them, and src/roll.stet plays a roll.
 
 ## What's proved, and what's tested
 **Proved of each stream,** with the endpoints and relays that the command runs, under any loss,
@@ -104,18 +141,32 @@ tested.
 - It passes traffic on a session's present route to the other end, unchanged.
 - A session's count of recent bytes grows by each chunk that's forwarded, is halved on a timer of
   500 ms, and goes with it in an offer. After a crash, it starts again from 0.
-- If a draining relay has a session, no move under way and a recent answer from a peer, its next tick
-  pauses the session with the lowest count. It pauses and offers only the one that it's moving. That
-  the move then ends is only tested.
+- It never holds more sessions than its capacity, whatever it's told, and a restart keeps that
+  capacity. It turns an offer or a client away only if it's draining, or if it's full and doesn't hold
+  that session.
+- If a draining relay has a session, no move under way and a recent answer from a peer that it
+  doesn't know is full, its next tick pauses the session with the lowest count, for the least loaded
+  such peer. With no such peer, it starts no move. It pauses and offers only the session that it's
+  moving. That the move then ends is only tested.
+- Its answers give the room that it really has. Once it knows that a peer is full, only a later answer
+  from that peer, or a restart, changes its mind. Counting a place whose acceptance wasn't heard is
+  only tested.
 - It lets a session go only when a peer accepts it or an end says that it has left. When it answers
   that it accepts a session, it has that session.
 - A draining relay accepts no session that it doesn't have, and drains until it's told to stop, even
   after a restart. It never changes a route so as to outrank another relay's. It may still resume a
   session that it accepted before its drain.
 
+**Proved of a roll** (src/roll.stet, src/machine.stet, src/simulation.stet):
+- It switches a relay off only when that holds no sessions, and no relay loses a session by its
+  steps.
+- No two relays are ever switched off at once. The script may still crash others.
+
+When each turn begins and ends, and how, is only tested.
+
 **Proved of the verdict** (src/main.stet, src/tally.stet, src/pauses.stet):
 - A run exits with 0 only if each of its tallies is intact, and each recorded pause and drain has
-  ended.
+  ended, and each recorded turn of a roll is `done`.
 - A tally is intact only if the bytes that it was shown as read equal those it was shown as written.
   If the stream was closed, it was shown one notice, after the close and the last byte, and
   otherwise none.
@@ -137,4 +188,8 @@ seven relays, windows from one byte to many segments and up to 40% loss:
 - With no loss or jitter, traffic that's sent in a reported pause waits for its end, and traffic
   that meets none isn't delayed. A drain pauses a session once, for three to five hops, and a lost
   relay for about four timeouts. Sessions move in the order that their scripted traffic gives.
+- Everything still arrives when relays have little room. With no loss or faults, a lone drain pauses
+  just as many sessions as its peers have room for.
+- A roll gives the same report as draining and crashing each relay by hand. With no faults, it
+  finishes if the other relays have room.
 - Scripts are read as described above.
