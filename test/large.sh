@@ -44,4 +44,6 @@ test "$(grep -c ' same$' out)" = 800
   echo 'at 100ms roll a b c off 10s within 1m'
 } | "$PROGRAM" --summary > out
 test "$(grep -Ec '^[abc] +100 +100 .* done$' out)" = 3
-grep -q '^Pauses: 300, longest 90ms.$' out
+
+# An idle session pauses for three hops. The longest pause waits for a keystroke too.
+grep -q '^Pauses: 300, longest 130ms.$' out
