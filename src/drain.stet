@@ -180,6 +180,18 @@ fn Relay.note_left(edit self, now: Duration, id: SessionId) {
 
 // Returns the move, unless it has been given up.
 fn Relay.advance(edit self, now: Duration, take move: Move, edit out: List<Packet>) -> Move? {
+  // A move that has just been planned begins by pausing both ends.
+  spec plan = old move
+  spec client = Leg { session: plan.session, side: :client, route: plan.leaving }
+  claim if plan.stage is :settling
+      and plan.stopped_at[0] is none
+      and plan.repeat_at <= now < plan.deadline {
+    result is some(next)
+      and (next.session, next.leaving, next.peer) == (plan.session, plan.leaving, plan.peer)
+      and has_pause(out, old out.size, client)
+      and has_pause(out, old out.size, Leg { ..client, side: :host })
+  }
+
   // A session that hasn't settled in time has lost packets, which its ends resend on resuming.
   if move.stage is :settling
       and (now >= move.deadline or move.has_settled(@session(move.session).ledger)) {
