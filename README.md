@@ -143,7 +143,7 @@ tested.
   500 ms, and goes with it in an offer. After a crash, it starts again from 0.
 - It never holds more sessions than its capacity, whatever it's told, and a restart keeps that
   capacity. It turns an offer or a client away only if it's draining, or if it's full and doesn't hold
-  that session.
+  that session. That it's given the script's capacity is only tested.
 - If a draining relay has a session, no move under way and a recent answer from a peer that it
   doesn't know is full, its next tick pauses the session with the lowest count, for the least loaded
   such peer. With no such peer, it starts no move. It pauses and offers only the session that it's
