@@ -1,7 +1,11 @@
 # Notes
 
 ## Open questions
-None.
+- What should `at TIME capacity RELAY N` do if the relay holds more than N sessions? It can't have a
+  capacity of N at once without breaking rule 7 or rule 9. For now both rules are kept: the relay
+  takes no new session, and its capacity is what it holds, falling to N as sessions leave. So if a
+  run ends first, the `capacity` column shows more than N, and the run may still be OK. Should the
+  column show N, as an exception to rule 7? Or should the relay move its surplus, or the run fail?
 
 ## Rules that must always hold
 1. I get every byte of a channel once and in order, whatever is moved, lost or crashed.
@@ -16,6 +20,7 @@ None.
 7. No relay ever holds more sessions than its capacity, whatever is lost, repeated or crashed, even
    when several want its last place.
 8. A roll never switches off a relay that holds a session, and never has two relays out at once.
+9. Changing a capacity never cuts a session off, and never loses a byte.
 
 ## Other rules
 - Only relays crash. Endpoints don't, and nobody forges or damages a packet.
@@ -39,10 +44,16 @@ None.
   both relays at the end of a move, and on an isolated relay that its client has left.
 - A full relay turns away new sessions, moved or searching, and still resumes those that it holds. A
   client that has lost its relay waits until there's room somewhere.
+- A new capacity is a setting of the relay. It can be given while the relay is draining, isolated,
+  crashed or switched off, and outlasts those. Other nodes learn of it only when they next ask.
+- A capacity never falls below the sessions that the relay holds. If it's set lower, the relay is
+  full, moves nothing because of that, and gives up each place that's freed until it's down to the
+  setting. A crash frees them all, so only that many sessions can come back.
 - A drain picks the least loaded peer with room, and pauses nothing for one that it knows is full or
   has just filled. It knows what the peer's latest answer said. No place is reserved, so a move whose
-  place is taken meanwhile is refused, and fails like any other. A session that leaves while it's on
-  offer is taken to have used a place, until the peer says otherwise.
+  place is taken meanwhile, by a session or a lower capacity, is refused, and fails like any other. A
+  session that leaves while it's on offer is taken to have used a place, until the peer says
+  otherwise.
 - A roll gives each of its relays a turn, in order. The relay drains, is switched off in the
   millisecond that it holds no sessions, and is back after the `off` time, when the next turn begins.
 - A relay that isn't empty before `within` has passed is `timed out`, and stays on. One that the
