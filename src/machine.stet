@@ -18,9 +18,14 @@ pub type Machine {
   isolation_spells: Size = 0,
   crashed_at: Duration? = none,
 }
-  // The most that it reports is never less than it holds, nor more than its capacity.
+  // The most that it reports is never less than it holds, and never grows beyond the capacity that
+  // it was last given.
   claim @relay.session_count() <= @most_sessions
-  claim if @relay.capacity is some(capacity) { @most_sessions <= capacity }
+  claim every method {
+    if @relay.capacity_setting is some(setting) {
+      @most_sessions <= max(old @most_sessions, setting)
+    }
+  }
   claim every method {
     @most_sessions == max(old @most_sessions, @relay.session_count())
   }

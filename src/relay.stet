@@ -22,7 +22,7 @@ pub type Relay {
   pub readonly id: RelayId,
   relay_count: Size,
   timing: Timing,
-  pub readonly capacity: Capacity?,
+  pub readonly capacity_setting: Capacity?,  // The capacity that it was last given.
   pub readonly is_draining: Bool = false,
   sessions: Map<SessionId, Session> = Map(),
   halving_due_at: Duration = 0s,
@@ -31,9 +31,14 @@ pub type Relay {
   poll_due_at: Duration = 0s,
   move: Move? = none,
 }
-  // It never holds more sessions than its capacity, and nothing changes that.
-  claim if @capacity is some(capacity) { @sessions.size <= capacity }
-  claim every method except [session] { @capacity == old @capacity }
+  // It never holds more sessions than its capacity, which only the engineer sets or raises.
+  claim if @capacity() is some(capacity) { @sessions.size <= capacity }
+  claim every method except [session, set_capacity] {
+    @capacity_setting == old @capacity_setting
+      and if (old self).capacity() is some(before) {
+        @capacity() is some(after) and after <= before
+      }
+  }
 
   // A draining relay never gains a session, so once it's empty it stays empty.
   claim every method except [session] {
@@ -53,27 +58,33 @@ pub type Relay {
   claim every method except [session, set_draining] { @is_draining == old @is_draining }
 
 pub fn Relay.new(id: RelayId, relay_count: Size, timing: Timing, capacity: Capacity?) -> Relay {
-  claim result.capacity == capacity
+  claim result.capacity_setting == capacity and result.capacity() == capacity
 
-  Relay { id, relay_count, timing, capacity }
+  Relay { id, relay_count, timing, capacity_setting: capacity }
 }
 
 // What's left after a crash: just the relay's settings.
 pub fn Relay.restarted(self) -> Relay {
   claim result.sessions.is_empty() and result.is_draining == @is_draining
-  claim result.capacity == @capacity
+  claim result.capacity_setting == @capacity_setting and result.capacity() == @capacity_setting
 
-  Relay { ..Relay(@id, @relay_count, @timing, @capacity), is_draining: @is_draining }
+  Relay { ..Relay(@id, @relay_count, @timing, @capacity_setting), is_draining: @is_draining }
 }
 
 pub fn Relay.set_draining(edit self, is_draining: Bool) { @is_draining = is_draining }
 
+pub fn Relay.set_capacity(edit self, capacity: Capacity) { @capacity_setting = capacity }
+
+// The capacity in force. A place that's in use can't be taken back, so a lower setting comes into
+// force a place at a time, as sessions leave.
+pub fn Relay.capacity(self) -> Capacity? { max(try @capacity_setting, @sessions.size) }
+
 pub fn Relay.session_count(self) -> Size { @sessions.size }
 
-fn Relay.is_full(self) -> Bool { @capacity is some(capacity) and @sessions.size >= capacity }
+fn Relay.is_full(self) -> Bool { @capacity() is some(capacity) and @sessions.size >= capacity }
 
 fn Relay.room(self, now: Duration) -> Room? {
-  Room { at: now, places: (try @capacity) - @sessions.size }
+  Room { at: now, places: (try @capacity()) - @sessions.size }
 }
 
 // Whether it would give the session a new route here. One that it holds needs no new place.
@@ -128,7 +139,7 @@ spec fn Relay.takes_nothing_back(self, before: Relay) -> Bool {
 
 // Whether it has to turn the session away.
 spec fn Relay.is_closed_to(self, id: SessionId) -> Bool {
-  @is_draining or (@capacity == @sessions.size and not @sessions.has(id))
+  @is_draining or (@capacity() == @sessions.size and not @sessions.has(id))
 }
 
 // Starts to carry a session, unless it already does so on this route or a later one, or it's
