@@ -68,6 +68,8 @@ pub fn Machine.receive_from_peer(
   @most_sessions = max(@most_sessions, @relay.session_count())
 }
 
+pub fn Machine.set_capacity(edit self, capacity: Capacity) { @relay.set_capacity(capacity) }
+
 pub fn Machine.isolate(edit self, change: Int) { @isolation_spells += change }
 
 pub fn Machine.crash(edit self, now: Duration, change: Int) {

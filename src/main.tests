@@ -333,3 +333,166 @@ test "a whole report has the table after the drains, and a stopped roll as its l
     expect run_command("", input: script) == CommandResult { exit_code: 1, stdout: report }
   })
 }
+
+test "room can be lent for a roll, and taken back afterwards" with scenarios {
+  script = """
+    relays a b
+    capacity a 1
+    capacity b 1
+    session s1 on a
+    session s2 on b
+    at 50ms capacity a 2
+    at 50ms capacity b 2
+    at 100ms roll a b off 1s within 5s
+    at 5s capacity b 1
+    """
+  summary = """
+    relay  capacity  most  at end   off at  back at  roll
+    a             2     2       2    160ms  1,160ms  done
+    b             1     2       0  1,260ms  2,260ms  done
+
+    Pauses: 3, longest 30ms.
+    OK: every stream was received as it was sent.
+
+    """
+  expect_summary(script, summary, exit_code: 0)
+}
+
+test "a drain that's waiting for room carries on once a peer is given more" with scenarios {
+  script = """
+    relays a b
+    capacity b 1
+    session s1 on a
+    session s2 on b
+    at 100ms roll a off 1s within 5s
+    at 1010ms capacity b 2
+    """
+  summary = """
+    relay  capacity  most  at end   off at  back at  roll
+    a             -     1       0  1,060ms  2,060ms  done
+    b             2     2       2        -        -  -
+
+    Pauses: 1, longest 30ms.
+    OK: every stream was received as it was sent.
+
+    """
+  expect_summary(script, summary, exit_code: 0)
+}
+
+test "a client that's waiting for room resumes once a relay is given more" with scenarios {
+  script = """
+    relays a b
+    capacity b 1
+    session s1 on a
+    session s2 on b
+    at 100ms crash a
+    at 1s capacity b 2
+    """
+  summary = """
+    relay  capacity  most  at end  off at  back at  roll
+    a             -     1       0       -        -  -
+    b             2     2       2       -        -  -
+
+    Pauses: 1, longest 960ms.
+    OK: every stream was received as it was sent.
+
+    """
+  expect_summary(script, summary, exit_code: 0)
+}
+
+test "a relay that had no capacity can be given one" with scenarios {
+  script = """
+    relays a b c
+    session s1 on a
+    session s2 on a
+    session s3 on c
+    at 50ms capacity b 1
+    at 100ms drain a
+    """
+  summary = """
+    relay  capacity  most  at end  off at  back at  roll
+    a             -     2       0       -        -  -
+    b             1     1       1       -        -  -
+    c             -     2       2       -        -  -
+
+    Pauses: 2, longest 30ms.
+    OK: every stream was received as it was sent.
+
+    """
+  expect_summary(script, summary, exit_code: 0)
+}
+
+test "a capacity that's given to a relay that's off outlasts that, and a crash" with scenarios {
+  script = """
+    relays a b
+    capacity a 1
+    session s1 on a
+    session s2 on b
+    at 100ms roll a b off 1s within 5s
+    at 500ms capacity a 3
+    at 600ms crash a for 100ms
+    """
+  summary = """
+    relay  capacity  most  at end   off at  back at  roll
+    a             3     2       2    160ms  1,160ms  done
+    b             -     2       0  1,260ms  2,260ms  done
+
+    Pauses: 3, longest 30ms.
+    OK: every stream was received as it was sent.
+
+    """
+  expect_summary(script, summary, exit_code: 0)
+}
+
+test "of two capacities that are given at once, the later line's stands" with scenarios {
+  script = """
+    relays a b
+    capacity b 2
+    session s1 on a
+    session s2 on a
+    at 50ms capacity b 5
+    at 50ms capacity b 1
+    at 100ms roll a off 1s within 1s
+    """
+  summary = """
+    relay  capacity  most  at end  off at  back at  roll
+    a             -     2       1       -        -  timed out
+    b             1     1       1       -        -  -
+
+    Pauses: 1, longest 30ms.
+    FAILED: maintenance stopped at a.
+
+    """
+  expect_summary(script, summary, exit_code: 1)
+}
+
+test "the table shows the capacity in force, while sessions use places that were taken back"
+    with scenarios {
+  script = """
+    relays a b
+    capacity a 5
+    session s1 on a
+    session s2 on a
+    at 1s capacity a 1
+    """
+  summary = """
+    relay  capacity  most  at end  off at  back at  roll
+    a             2     2       2       -        -  -
+    b             -     0       0       -        -  -
+
+    Pauses: 0, longest 0ms.
+    OK: every stream was received as it was sent.
+
+    """
+  expect_summary(script, summary, exit_code: 0)
+}
+
+test "a change of capacity to 0, or for a while, is refused" with scenarios {
+  script = "relays a b\nsession s1 on a\n"
+  with_tool(() => {
+    expect run_command("", input: script + "at 1s capacity b 0\n")
+      == refusal("line 3: expected a whole number of at least 1, but found `0`")
+    expect run_command("", input: script + "at 1s capacity b 2 for 1s\n")
+      == refusal("line 3: expected `at TIME capacity RELAY N`")
+  })
+}

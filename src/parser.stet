@@ -20,6 +20,7 @@ table Command | form: Str {
   drain       | "at TIME drain RELAY [for TIME]"
   crash       | "at TIME crash RELAY [for TIME]"
   isolate     | "at TIME isolate RELAY [for TIME]"
+  resize      | "at TIME capacity RELAY N"
   roll        | "at TIME roll RELAY... off TIME within TIME"
 }
 
@@ -156,6 +157,10 @@ fn Parser.read_event(edit self, at: Duration, verb: Str, rest: [Str]) {
       [relay, ..] = rest else fail Command.isolate.misused()
       @add_spell(at, :isolated(@relay(relay)), rest[1..], :isolate)
     }
+    "capacity" => {
+      [relay, count] = rest else fail Command.resize.misused()
+      @add_event(at, :capacity(@relay(relay), words.capacity(count)))
+    }
     "roll" => {
       // The line is read from its end, since a relay may be called `off`.
       [_, .., "off", off, "within", limit] = rest else fail Command.roll.misused()
@@ -166,7 +171,7 @@ fn Parser.read_event(edit self, at: Duration, verb: Str, rest: [Str]) {
         words.positive_duration(limit),
       )
     }
-    else => fail expected("send, type, close, stall, drain, crash, isolate or roll", verb)
+    else => fail expected("send, type, close, stall, drain, crash, isolate, capacity or roll", verb)
   }
 }
 

@@ -103,3 +103,20 @@ test "a roll that can't be played is refused" {
   expect complaint("at 0s roll a " + each("off 0s within 1s", "off 1s within 0s"))
     == "4: expected a time of at least 1ms, but found `0s`"
 }
+
+test "a capacity may be changed any number of times, and doesn't count at the start" {
+  expect events("at 2s capacity a 7\nat 1s capacity b 5\nat 1s capacity b 1")
+    == [(1s, :capacity(1, 5)), (1s, :capacity(1, 1)), (2s, :capacity(0, 7))]
+  expect complaint("at 0s capacity b 1\nsession t on b\ncapacity b 2") == "none"
+  expect complaint("at 0s capacity b 2\nsession t on b\ncapacity b 1")
+    == "6: `b` has 2 sessions, but a capacity of 1"
+}
+
+test "a change of capacity takes a relay and a whole number, and nothing else" {
+  expect complaint("at 1s capacity z 1") == "4: no relay `z` is declared above"
+  expect complaint("at 1s capacity " + each("", "a", "a 1 2", "a 2 for 1s"))
+    == "4: expected `at TIME capacity RELAY N`"
+  word = each("0", "-1", "1.5", "1K", "many")
+  expect complaint("at 1s capacity a {word}")
+    == "4: expected a whole number of at least 1, but found `{word}`"
+}

@@ -51,7 +51,7 @@ fn fate(end: DrainEnd?) -> Text {
 fn relay_table(script: Script, outcome: Outcome) -> Text {
   var rows = List<List<Text>>()
   for id, held in outcome.relays {
-    capacity = script.capacities.get(id)?.with_commas() else "-"
+    capacity = held.capacity?.with_commas() else "-"
     counts = [held.most.with_commas(), held.at_end.with_commas()]
     turn = outcome.turns.first_where(each => each.relay == id)
     rows.push([script.relays[id], capacity] + counts + turn_cells(turn?.end))

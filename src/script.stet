@@ -7,7 +7,7 @@ pub data Script {
   weather: Weather = Weather {},
   rate: Size = 1024,  // How many bytes an endpoint may send in a millisecond.
   relays: List<Text> = [],
-  capacities: Map<RelayId, Capacity> = Map(),  // The other relays have no limit.
+  capacities: Map<RelayId, Capacity> = Map(),  // At the start. The other relays have no limit.
   sessions: List<SessionPlan> = [],
   events: List<Event> = [],  // In order of time, and then of line.
 }
@@ -21,6 +21,7 @@ pub type Action =
   | close(StreamId)
   | begin(Condition)
   | end(Condition)
+  | capacity(RelayId, Capacity)
   | roll(RollPlan)  // A script has at most one.
 
 pub data RollPlan {
@@ -46,7 +47,7 @@ pub type Condition =
   | stalled(StreamId)  // The application doesn't read the stream.
 
 pub fn Script.plans_maintenance(self) -> Bool {
-  not @capacities.is_empty() or @events.any(event => event.action is :roll(_))
+  not @capacities.is_empty() or @events.any(event => event.action is :capacity(_, _) | :roll(_))
 }
 
 pub fn Script.channel(self, stream: StreamId) -> read ChannelPlan {

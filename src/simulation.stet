@@ -6,7 +6,7 @@ import ./ledger { Side }
 import ./machine { Drain, Machine }
 import ./network { Network }
 import ./pauses { Cause, Pause, Stopwatch }
-import ./protocol { Packet, Route, SessionId, StreamId, Timing }
+import ./protocol { Capacity, Packet, Route, SessionId, StreamId, Timing }
 import ./roll { Roll, Turn }
 import ./script { Action, Condition, Script }
 import ./tally { Tally }
@@ -14,8 +14,8 @@ import ./tally { Tally }
 // After the last event, a run is given up if this many timeouts pass with no progress.
 const patience = 1000
 
-// How many sessions a relay held.
-pub data Occupancy { most: Size, at_end: Size }
+// How many sessions a relay held, and the capacity that was in force at the end.
+pub data Occupancy { most: Size, at_end: Size, capacity: Capacity? }
 
 pub data Outcome {
   ended_at: Duration,
@@ -102,6 +102,7 @@ fn World.apply(edit self, action: Action) {
     :close(stream) => @conversations[stream.session].close(stream)
     :begin(condition) => @count_spell(condition, 1)
     :end(condition) => @count_spell(condition, -1)
+    :capacity(relay, capacity) => @machines[relay].set_capacity(capacity)
     :roll(plan) => {
       if @roll is not none { panic("the parser refuses a second roll") }
       @roll = Roll.begin(@now, plan, edit @machines)
@@ -252,6 +253,7 @@ fn World.outcome(self, script: Script) -> Outcome {
     relays: @machines.map(machine => Occupancy {
       most: machine.most_sessions,
       at_end: machine.relay.session_count(),
+      capacity: machine.relay.capacity(),
     }),
     turns: @roll?.turns else [],
     packets_sent: @network.sent,
