@@ -171,3 +171,30 @@ test "a roll finishes on a bad network, if the other relays have just enough roo
   expect outcome.turns.map(turn => turn.relay) == relays
   expect outcome.pauses.all(pause => pause.cause is :drain | :silence)
 }
+
+// The room is never given back, so a session that lost its place might have nowhere to go.
+test "changing capacities cuts no session off, even amid drains on a bad network" (
+  seed: Int,
+  relay_count: RelayCount,
+  loss: Percent?,
+  delay: Millis,
+  jitter: Millis,
+) {
+  set_time_limit(120s)
+  var rng = random.new(seed), story = Story(relay_count)
+  story.add("network loss {loss else 0}% repeat 10% delay {delay}ms jitter {jitter}ms")
+  story.add_sessions(edit rng, :small)
+  for n in 0..rng.below(10) { story.add("session idle{n} on r{rng.below(relay_count)}") }
+  story.add_capacities(edit rng)
+  story.add_capacity_changes(edit rng)
+  drain_count = rng.below(3)
+  for _ in 0..drain_count {
+    story.add("at {rng.below(600)}ms drain r{rng.below(relay_count)} for {rng.below(600)}ms")
+  }
+
+  outcome = story.play(seed)
+  if loss is none {
+    expect outcome.streams.sum(((_, tally)) => tally.resent) == 0
+    expect outcome.pauses.all(pause => drain_count > 0 and pause.cause is :drain)
+  }
+}

@@ -236,6 +236,88 @@ test "of two drains that want the last place, one is refused, and doesn't try ag
   expect outcome.is_success() and outcome.summary() == ["drain 0>2 30ms", "drain 1>1 40ms"]
 }
 
+// The offer reaches b at 150 ms.
+test "a capacity is changed before that millisecond's packets arrive" {
+  script = "relays a b\nsession s on a\nsession t on b\nat 100ms drain a for 1s\n"
+  expect play(script + "at 150ms capacity b 1").summary() == ["drain 0>0 40ms"]
+  expect play(script + "at 151ms capacity b 1").summary() == ["drain 0>1 30ms"]
+}
+
+test "a new capacity outlasts a drain, an isolation or a crash" {
+  outcome = play("""
+    relays a b
+    capacity b 1
+    session s on a
+    session t on a
+    session u on a
+    at 100ms {each("drain", "isolate", "crash")} b for 100ms
+    at {each(50, 150)}ms capacity b 2
+    at 300ms drain a for 1s
+    """)
+  expect outcome.relays[1] == Occupancy { most: 2, at_end: 2, capacity: 2 }
+}
+
+test "places that were taken back while in use are gone after a drain or a crash" {
+  script = "relays a b\nsession s on a\nsession t on a\nat 50ms capacity a 1\n"
+  away_and_back = each(
+    "at 100ms drain a for 1s\nat 2s drain b for 1s",
+    "at 0ms crash b\nat 100ms crash a for 0ms",
+  )
+  expect play(script + away_and_back).relays[0] == Occupancy { most: 2, at_end: 1, capacity: 1 }
+}
+
+// The client gives up on its route, and asks the only relay for a new one.
+test "a relay still resumes the sessions whose places were taken back" {
+  outcome = play(
+    "relays a\nsession s on a\nsession t on a\nat 50ms capacity a 1\nat 100ms isolate a for 1s"
+  )
+  expect outcome.is_success() and outcome.relays == [Occupancy { most: 2, at_end: 2, capacity: 2 }]
+}
+
+fn World.sessions_on(self, relay: RelayId) -> List<SessionId> {
+  List
+    .filled_by(@conversations.size, id => SessionId(id))
+    .filter(id => @machines[relay].relay.route_of(id) is not none)
+}
+
+test "through any faults, a relay gains a session only within the script's latest capacity" (
+  seed: Int,
+  relay_count: RelayCount,
+  loss: Percent,
+  delay: Millis,
+  jitter: Millis,
+) {
+  set_time_limit(120s)
+  var rng = random.new(seed), story = Story(relay_count)
+  story.add("network loss {loss}% repeat 10% delay {delay}ms jitter {jitter}ms")
+  story.add_sessions(edit rng, :small)
+  for n in 0..rng.below(6) { story.add("session idle{n} on r{rng.below(relay_count)}") }
+  story.add_capacities(edit rng)
+  story.add_capacity_changes(edit rng)
+  story.add_spells(edit rng)
+  script = parser.parse(story.script)
+  var world = World(script, seed), latest = copy script.capacities
+  while world.now < 1200ms {
+    before = List.filled_by(relay_count, relay => world.sessions_on(relay))
+    for event in script.events {
+      if event.at != world.now { continue }
+      if event.action is :capacity(relay, capacity) { latest[relay] = capacity }
+      world.apply(event.action)
+    }
+
+    world.step()
+    for relay, capacity in latest {
+      held = world.sessions_on(relay)
+      expect held.size <= capacity or held.all(id => before[relay].has(id))
+      expect world.machines[relay].relay.capacity() == max(capacity, held.size)
+    }
+  }
+
+  // Everything arrives once there's room again.
+  story.add("at 1200ms capacity r{rng.below(relay_count)} {script.sessions.size}")
+  _ = story.play(seed)
+}
+
 // Has relay b take the session by an offer, and returns the route that it has there.
 fn World.offer_to_b(edit self) -> Route {
   route = Route { epoch: 1, relay: 1 }

@@ -80,6 +80,13 @@ pub fn Story.add_capacities(edit self, edit rng: random.Rng) {
   }
 }
 
+// Raises and lowers capacities in the first 600 ms, often to less than a relay holds.
+pub fn Story.add_capacity_changes(edit self, edit rng: random.Rng) {
+  for _ in 0..rng.between(1, 10) {
+    @add("at {rng.below(60) * 10}ms capacity r{rng.below(@relay_count)} {rng.between(1, 4)}")
+  }
+}
+
 // Some of the relays, in any order.
 pub fn Story.roll_order(self, edit rng: random.Rng) -> List<RelayId> {
   var order = List.filled_by(@relay_count, id => RelayId(id))
