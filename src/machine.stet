@@ -68,7 +68,12 @@ pub fn Machine.receive_from_peer(
   @most_sessions = max(@most_sessions, @relay.session_count())
 }
 
-pub fn Machine.set_capacity(edit self, capacity: Capacity) { @relay.set_capacity(capacity) }
+pub fn Machine.set_capacity(edit self, capacity: Capacity) {
+  claim @relay.capacity_setting == capacity
+  claim @relay.has_ledgers_of(old @relay) and @is_reachable() == (old self).is_reachable()
+
+  @relay.set_capacity(capacity)
+}
 
 pub fn Machine.isolate(edit self, change: Int) { @isolation_spells += change }
 

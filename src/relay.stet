@@ -31,13 +31,21 @@ pub type Relay {
   poll_due_at: Duration = 0s,
   move: Move? = none,
 }
-  // It never holds more sessions than its capacity, which only the engineer sets or raises.
+  // It never holds more sessions than its capacity. That follows from how `capacity` is worked out,
+  // so what matters is that only the engineer sets or raises it.
   claim if @capacity() is some(capacity) { @sessions.size <= capacity }
   claim every method except [session, set_capacity] {
     @capacity_setting == old @capacity_setting
       and if (old self).capacity() is some(before) {
         @capacity() is some(after) and after <= before
       }
+  }
+
+  // Whenever it gains a session, all that it holds fit within its setting.
+  claim every method except [session] {
+    if @capacity_setting is some(setting) and @sessions.size > setting {
+      every id, _ in @sessions { (old @sessions).has(id) }
+    }
   }
 
   // A draining relay never gains a session, so once it's empty it stays empty.
@@ -73,7 +81,14 @@ pub fn Relay.restarted(self) -> Relay {
 
 pub fn Relay.set_draining(edit self, is_draining: Bool) { @is_draining = is_draining }
 
-pub fn Relay.set_capacity(edit self, capacity: Capacity) { @capacity_setting = capacity }
+pub fn Relay.set_capacity(edit self, capacity: Capacity) {
+  claim @capacity_setting == capacity and @capacity() == max(capacity, @sessions.size)
+
+  // Nothing else changes, so each session keeps its place, its route and its ledger.
+  claim identical(self, Relay { ..old self, capacity_setting: @capacity_setting })
+
+  @capacity_setting = capacity
+}
 
 // The capacity in force. A place that's in use can't be taken back, so a lower setting comes into
 // force a place at a time, as sessions leave.

@@ -241,4 +241,8 @@ pub fn Link.set_draining(edit self, relay: Size, is_draining: Bool) {
   @relays[relay].set_draining(is_draining)
 }
 
+pub fn Link.set_capacity(edit self, relay: Size, capacity: Capacity) {
+  @relays[relay].set_capacity(capacity)
+}
+
 pub fn Link.crash(edit self, relay: Size) { @relays[relay] = @relays[relay].restarted() }
