@@ -1,6 +1,6 @@
 #!/bin/sh
 # Drains a relay under a transfer of 256 MiB, and then one that has 400 sessions on a lossy network.
-# Then it rolls through a full fleet.
+# Then it rolls through a full fleet, and through one that has to be lent room.
 set -eu
 
 "$PROGRAM" > out <<'END'
@@ -47,3 +47,22 @@ test "$(grep -Ec '^[abc] +100 +100 .* done$' out)" = 3
 
 # An idle session pauses for three hops. The longest pause waits for a keystroke too.
 grep -q '^Pauses: 300, longest 130ms.$' out
+
+# This fleet has no room at all, until some is lent. It's taken back while a still uses it.
+{
+  echo 'relays a b'
+  for relay in a b; do
+    echo "capacity $relay 100"
+    for n in $(seq 100); do
+      echo "session $relay$n on $relay"
+      echo "channel $relay$n/shell keys window 4K"
+      echo "at ${n}ms type $relay$n/shell up \"hello world\" every 5s"
+      echo "at $((n * 100))ms capacity $relay $((100 + n))"
+    done
+    echo "at 40s capacity $relay 100"
+  done
+  echo 'at 0ms roll a b off 5s within 1m'
+} | "$PROGRAM" --summary > out
+grep -Eq '^a +200 +200 +200 .* done$' out
+grep -Eq '^b +100 +200 +0 .* done$' out
+grep -q '^Pauses: 300,' out
