@@ -39,7 +39,8 @@ incomplete, a session is left paused, a drain never ends or a roll stops, with 2
 option, and with 3 if the report can't be written, or 141 if that's because a pipe has closed.
 
 `--summary` prints only a table of the relays, a count of the pauses and the verdict. A script that
-has a capacity or a roll gets that table in its full report too, after the drains.
+has a capacity, a change of capacity or a roll gets that table in its full report too, after the
+drains.
 
 ## Scripts
 A session joins a client to a host. Each of its channels is two streams: `up` from the client and
@@ -49,7 +50,7 @@ same time happen in the order of their lines. A word that starts with `#` begins
 | Line | Meaning |
 |-|-|
 | `relays alpha beta` | Declares relays. |
-| `capacity alpha 100` | The relay holds at most that many sessions. By default it has no limit. |
+| `capacity alpha 100` | The relay holds at most that many sessions, until an event changes that. By default it has no limit. |
 | `network delay 10ms jitter 3ms loss 1% repeat 1% rate 1K` | Sets any of these for the whole run. The first four apply to each hop, and `rate` is the bytes that an endpoint may send in a millisecond. By default the delay is 10ms, the rate is 1K and the rest are 0. |
 | `session ops on alpha` | Declares a session that's already open on a relay. |
 | `channel ops/shell keys window 4K` | Declares a `keys` or a `bulk` channel. The window limits the unread bytes in each direction. |
@@ -60,11 +61,13 @@ same time happen in the order of their lines. A word that starts with `#` begins
 | `at 1s drain alpha for 5m` | The relay moves its sessions away, and takes no new ones. |
 | `at 1s crash alpha for 2s` | The relay stops, and forgets every session. |
 | `at 1s isolate alpha for 2s` | The relay runs on, but no packet gets in or out. |
+| `at 1s capacity alpha 150` | Gives the relay a new capacity, higher or lower, whether or not it had one. It has no `for`. |
 | `at 1s roll alpha beta off 2m within 10s` | Takes each relay out in turn. A script has at most one roll. |
 
 Without `for`, a stall, drain, crash or isolation goes on to the end. Times are whole numbers of
-`ms`, `s`, `m` or `h`. Sizes are bytes, or `K`, `M` or `G` in powers of 1,024. A relay can't be given
-two capacities, or start with more sessions than its capacity.
+`ms`, `s`, `m` or `h`. Sizes are bytes, or `K`, `M` or `G` in powers of 1,024. A capacity is a whole
+number of at least 1. A relay can't have two plain `capacity` lines, or start with more sessions than
+that line allows.
 
 The simulation steps through every millisecond. As a guide, it takes 10 to 20 seconds to play a 1 GiB
 transfer, a day of one idle session, or the drain of 1,000 sessions. It needs about 8 bytes of memory
@@ -96,6 +99,35 @@ A relay that isn't empty before `within` has passed is `timed out`, and stays on
 has crashed or isolated when its time off ends is `not back`. Either stops the roll and fails the
 run, and the later relays are `skipped`.
 
+## Changing a capacity
+A script may have any number of `at TIME capacity RELAY N` events. This one lends room for a roll,
+and takes it back afterwards:
+
+    relays a b
+    capacity a 1
+    capacity b 1
+    session s1 on a
+    session s2 on b
+    at 50ms capacity a 2
+    at 50ms capacity b 2
+    at 100ms roll a b off 1s within 5s
+    at 5s capacity a 1
+    at 5s capacity b 1
+
+In its table, `capacity` is the one in force when the run ends, and `most` covers the whole run:
+
+    relay  capacity  most  at end   off at  back at  roll
+    a             2     2       2    160ms  1,160ms  done
+    b             1     2       0  1,260ms  2,260ms  done
+
+Relay a still shows 2, because **a place that's in use isn't taken back until its session leaves.**
+A relay that holds more than N keeps its sessions and takes no new ones, and its capacity falls to N
+as they go. It doesn't move them unless you drain it.
+
+The new capacity is a setting of the relay. It can be given while the relay is draining, isolated,
+crashed or switched off, and outlasts all of those. It's set before that millisecond's packets
+arrive. A drain or a client that's waiting for room carries on when it next asks that relay.
+
 ## How a session moves
 Endpoints keep each byte until the far end acknowledges it. A relay keeps only a ledger: how much of
 each stream has been received, how much its sender may send, and whether it has closed.
@@ -119,7 +151,7 @@ in src/protocol.stet. src/simulation.stet drives them, and src/roll.stet plays a
 
 ## What's proved, and what's tested
 **Proved of each stream,** with the endpoints and relays that the command runs, under any loss,
-repeats, reordering, drains and crashes of relays (src/stream_proof.stet):
+repeats, reordering, drains, changes of capacity and crashes of relays (src/stream_proof.stet):
 - What's read is always the start of what was written, so no byte is changed, repeated, reordered or
   taken from another stream.
 - The closing notice comes at most once, and only after a close and the last byte.
@@ -141,9 +173,13 @@ tested.
 - It passes traffic on a session's present route to the other end, unchanged.
 - A session's count of recent bytes grows by each chunk that's forwarded, is halved on a timer of
   500 ms, and goes with it in an offer. After a crash, it starts again from 0.
-- It never holds more sessions than its capacity, whatever it's told, and a restart keeps that
-  capacity. It turns an offer or a client away only if it's draining, or if it's full and doesn't hold
-  that session. That it's given the script's capacity is only tested.
+- Whatever it's told, it gains a session only if all that it then holds fit within the capacity that
+  it was last given, and a restart keeps that setting. The capacity in force is the setting, or what
+  it holds if that's more, and only a new setting raises it.
+- A new setting changes nothing else in the relay, so every session keeps its place, route and ledger.
+  That it's given the script's capacities, at the right times, is only tested.
+- It turns an offer or a client away only if it's draining, or if it's full and doesn't hold that
+  session.
 - If a draining relay has a session, no move under way and a recent answer from a peer that it
   doesn't know is full, its next tick pauses the session with the lowest count, for the least loaded
   such peer. With no such peer, it starts no move. It pauses and offers only the session that it's
@@ -190,6 +226,9 @@ seven relays, windows from one byte to many segments and up to 40% loss:
   relay for about four timeouts. Sessions move in the order that their scripted traffic gives.
 - Everything still arrives when relays have little room. With no loss or faults, a lone drain pauses
   just as many sessions as its peers have room for.
+- A drain or a client that's waiting for room carries on once it's lent. With no crash or isolation,
+  everything arrives however far capacities are lowered, and with no loss either, only a drain
+  pauses a session.
 - A roll gives the same report as draining and crashing each relay by hand. With no faults, it
   finishes if the other relays have room.
 - Scripts are read as described above.
