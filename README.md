@@ -150,75 +150,84 @@ The nodes' rules are in src/relay.stet, src/drain.stet and src/endpoint.stet, an
 in src/protocol.stet. src/simulation.stet drives them, and src/roll.stet plays a roll.
 
 ## What's proved, and what's tested
-**Proved of each stream,** with the endpoints and relays that the command runs, under any loss,
-repeats, reordering, drains, changes of capacity and crashes of relays (src/stream_proof.stet):
+The proofs are about the rules that the nodes follow, and about the verdict. The simulation around
+them is only tested: playing the script's events at the right times, carrying packets, timing pauses,
+deciding when a run is over and printing the report. No proof says that the command can't panic, or
+that anything does arrive in the end.
+
+Below, a session's *route* is its path through one relay. Each move or resume makes a later route.
+
+**Proved of each stream,** under any loss, repeats, reordering, drains, changes of capacity and
+crashes of relays (src/stream_proof.stet):
 - What's read is always the start of what was written, so no byte is changed, repeated, reordered or
   taken from another stream.
 - The closing notice comes at most once, and only after a close and the last byte.
 - A sender is never allowed more than one window beyond what has been read, however often it moves.
 - A sender forgets no byte that the receiver doesn't have.
 
-That proof wires the nodes together itself. It assumes that nobody forges a packet of the session,
-and that an end is handed only the packets addressed to it. The simulation's own wiring is only
-tested.
+That proof uses the endpoints and relays that the command runs. It assumes that nobody forges a
+packet of the session, and that an end is handed only the packets addressed to it.
 
 **Proved of an endpoint,** whatever it's told (src/endpoint_proof.stet, src/endpoint.stet):
-- Before it sends any bulk, each keystroke that it has been given and may send has been acknowledged
-  or has gone out on the same route. So after a resume, those that may be lost go first too.
-- Once it's told to pause on its route, it sends no chunk until it's told to resume on a later one.
-- In each tick when it isn't paused, it sends its whole rate or all that's ready.
-- Each route that a client asks for is later than all that it has asked for before.
+- Keystrokes go before bulk. After a resume, so do those that it has to send again. But bulk doesn't
+  wait for keystrokes whose own window is full.
+- Once it's told to pause on its route, it sends no data until it's told to resume on a later one.
+- In each millisecond when it isn't paused, it sends its whole rate or all that's ready.
+- When a client looks for a relay, it asks for a later route than any that it has asked for before.
 
 **Proved of a relay** (src/relay.stet, src/drain.stet):
 - It passes traffic on a session's present route to the other end, unchanged.
-- A session's count of recent bytes grows by each chunk that's forwarded, is halved on a timer of
-  500 ms, and goes with it in an offer. After a crash, it starts again from 0.
-- Whatever it's told, it gains a session only if all that it then holds fit within the capacity that
-  it was last given, and a restart keeps that setting. The capacity in force is the setting, or what
-  it holds if that's more, and only a new setting raises it.
-- A new setting changes nothing else in the relay, so every session keeps its place, route and ledger.
-  That it's given the script's capacities, at the right times, is only tested.
-- It turns an offer or a client away only if it's draining, or if it's full and doesn't hold that
-  session.
-- If a draining relay has a session, no move under way and a recent answer from a peer that it
-  doesn't know is full, its next tick pauses the session with the lowest count, for the least loaded
-  such peer. With no such peer, it starts no move. It pauses and offers only the session that it's
-  moving. That the move then ends is only tested.
-- Its answers give the room that it really has. Once it knows that a peer is full, only a later answer
-  from that peer, or a restart, changes its mind. Counting a place whose acceptance wasn't heard is
-  only tested.
-- It lets a session go only when a peer accepts it or an end says that it has left. When it answers
-  that it accepts a session, it has that session.
-- A draining relay accepts no session that it doesn't have, and drains until it's told to stop, even
-  after a restart. It never changes a route so as to outrank another relay's. It may still resume a
-  session that it accepted before its drain.
+- Unless it crashes, it lets a session go only when a peer accepts it or an end says that it has
+  left. When it answers that it accepts a session, it has that session.
+- It turns a session away only if it's draining, or if it's full and doesn't already hold it.
+
+**Proved of a capacity** (the same files):
+- A relay gains a session only if all that it then holds fit within the capacity that it was last
+  given. A restart keeps that capacity.
+- Giving it a new capacity drops no session, and changes none. So it may hold more than a capacity
+  that has been lowered. If it then crashes, the surplus must wait for room.
+- It tells its peers the room that it really has. Once it knows that a peer is full, only a later
+  answer from that peer, or a restart, changes its mind. If a peer's acceptance is lost, counting
+  that place as taken is only tested.
+
+**Proved of a drain** (the same files):
+- A draining relay takes on no new session, and pulls none back from another relay. It may still
+  resume one that it holds. It drains until it's told to stop, even after a restart.
+- It pauses and offers only one session at a time.
+- It starts a move whenever it has a session, no move under way, and a peer that has answered lately
+  and isn't known to be full. With no such peer, it starts none.
+- It picks its quietest session, and the least loaded of those peers.
+- The quietest session is the one with the lowest count of bytes forwarded. That count is halved
+  every 500 ms, goes with the session in an offer, and starts again from 0 after a crash.
+
+That it polls its peers and learns their true loads, and that a move then ends, is only tested.
 
 **Proved of a roll** (src/roll.stet, src/machine.stet, src/simulation.stet):
-- It switches a relay off only when that holds no sessions, and no relay loses a session by its
-  steps.
+- It switches a relay off only when that holds no sessions, and takes no session from any relay.
 - No two relays are ever switched off at once. The script may still crash others.
 
 When each turn begins and ends, and how, is only tested.
 
-**Proved of the verdict** (src/main.stet, src/tally.stet, src/pauses.stet):
-- A run exits with 0 only if each of its tallies is intact, and each recorded pause and drain has
-  ended, and each recorded turn of a roll is `done`.
-- A tally is intact only if the bytes that it was shown as read equal those it was shown as written.
-  If the stream was closed, it was shown one notice, after the close and the last byte, and
-  otherwise none.
-- A session's pauses add up to the time for which its stopwatch was told that it had stopped.
+**Proved of the verdict** (src/main.stet, src/tally.stet, src/pauses.stet), given what the simulation
+recorded:
+- A run exits with 0 only if every stream is intact, every pause and drain has ended, and every turn
+  of a roll is `done`.
+- A stream is intact only if the bytes read equal those written. A closed stream must have had one
+  closing notice, after the close and the last byte, and an open one must have had none.
+- A session's pauses add up to the time for which it was recorded as stopped.
 
-Feeding the tallies and stopwatches, gathering their results and printing the report are only
-tested. None of these proofs says that the command can't panic.
+A drain also ends if its `for` runs out or its relay crashes. So an exit code of 0 doesn't mean that
+the relay handed over all of its sessions, nor that any relay is down to a lowered capacity.
 
-**Checked on every run,** by a tally that watches each stream from outside: the bytes, the closing
-notice, the sender's allowance, and that no bulk passed a waiting keystroke.
+**Checked on every run,** by watching each stream from outside: the bytes, the closing notice, the
+sender's allowance, and that no bulk passed a keystroke that could have been sent.
 
 **Only tested,** by examples and by generated scripts of drains, crashes and isolations, with one to
 seven relays, windows from one byte to many segments and up to 40% loss:
 - Everything does arrive in the end, drains finish, and a drain resends nothing if no packet is lost.
 - However long nodes were cut off, a session flows within ten timeouts once one relay is working and
-  there's no loss, jitter or drain. With no loss, no session moves to a relay that's draining.
+  there's no loss, jitter, drain or capacity. With no loss, no session moves to a relay that's
+  draining.
 - Pauses follow on from each other, cover each outage of the session's relay, and name a cause that
   the script bears out.
 - With no loss or jitter, traffic that's sent in a reported pause waits for its end, and traffic
