@@ -496,3 +496,87 @@ test "a change of capacity to 0, or for a while, is refused" with scenarios {
       == refusal("line 3: expected `at TIME capacity RELAY N`")
   })
 }
+
+// The client's join reaches b just before the crash, so b's `resume` is still on its way.
+test "a session that follows a relay as it crashes, and then finds no room, fails the run"
+    with scenarios {
+  script = """
+    relays a b
+    session s on a
+    capacity a 1
+    session t on b
+    at 100ms isolate a for 230ms
+    at 335ms crash b
+    """
+  summary = """
+    relay  capacity  most  at end  off at  back at  roll
+    a             1     1       1       -        -  -
+    b             -     2       0       -        -  -
+
+    Pauses: 3, longest unended.
+    FAILED: 1 session still paused.
+
+    """
+  expect_summary(script, summary, exit_code: 1)
+  with_tool(() => {
+    expect run_command("", input: script).stdout
+      .contains("340ms  s        silence    a     -   unended")
+  })
+}
+
+test "a move that outlasts its drain is reported" with scenarios {
+  script = "relays a b\nsession s on a\nat 100ms drain a for 25ms\n"
+  summary = """
+    relay  capacity  most  at end  off at  back at  roll
+    a             -     1       0       -        -  -
+    b             -     1       1       -        -  -
+
+    Pauses: 1, longest 30ms.
+    OK: every stream was received as it was sent.
+
+    """
+  with_tool(() => {
+    expect run_command("--summary", input: script) == CommandResult { stdout: summary }
+    expect run_command("", input: script).stdout.contains("130ms  s        drain  a     b    30ms")
+  })
+}
+
+test "a move that outlasts its roll is reported" with scenarios {
+  script = """
+    relays a b
+    session s on a
+    session t on a
+    at 100ms roll a off 1s within 65ms
+    """
+  summary = """
+    relay  capacity  most  at end  off at  back at  roll
+    a             -     2       0       -        -  timed out
+    b             -     2       2       -        -  -
+
+    Pauses: 2, longest 30ms.
+    FAILED: maintenance stopped at a.
+
+    """
+  expect_summary(script, summary, exit_code: 1)
+}
+
+test "a relay counts a session that has left it only if it's isolated for good" with scenarios {
+  (spell, at_end, pauses) = each(
+    ("for 1s", 0, "1, longest 240ms"),
+    ("for 230ms", 0, "2, longest 230ms"),
+    ("", 1, "1, longest 240ms"),
+  )
+  summary = """
+    relay  capacity  most  at end  off at  back at  roll
+    a             -     1       {at_end}       -        -  -
+    b             -     1       1       -        -  -
+
+    Pauses: {pauses}.
+    OK: every stream was received as it was sent.
+
+    """
+  with_tool(() => {
+    expect run_command("--summary", input: "relays a b\nsession s on a\nat 100ms isolate a {spell}")
+      == CommandResult { stdout: summary }
+  })
+}
