@@ -130,6 +130,9 @@ fn World.step(edit self) {
 // Plays the rest of any roll. Then it runs on until the work is done and the pauses then under way
 // have ended, or progress stops.
 fn World.finish(edit self) {
+  // A session that's left with no working relay has a pause that hasn't ended, so the run fails.
+  claim every id, watch in @stopwatches { watch.is_paused() or @is_held(id) }
+
   @step()
   while @roll is some(roll) and not roll.is_over() { @step() }
 
@@ -152,6 +155,13 @@ fn World.finish(edit self) {
     }
 
     @now += 1ms
+  }
+}
+
+// Whether a working relay holds the session.
+spec fn World.is_held(self, id: SessionId) -> Bool {
+  any machine in @machines {
+    machine.is_reachable() and machine.relay.route_of(id) is not none
   }
 }
 

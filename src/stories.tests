@@ -108,6 +108,21 @@ pub fn Story.add_spells(edit self, edit rng: random.Rng) {
   }
 }
 
+// Each spell begins within a few hops of where the last began or ended. Most end in the middle of a
+// move, or just as a client gives up on its relay, and some never do.
+pub fn Story.add_close_spells(edit self, edit rng: random.Rng, longest_delay: Int) {
+  hop = max(longest_delay, 1)
+  timeout = 4 * longest_delay + 20
+  var at = rng.below(300)
+  for _ in 0..rng.between(1, 3) {
+    verb = ["drain", "crash", "isolate"][rng.below(3)]
+    length = [0, 7 * timeout / 2 - hop, 6 * timeout][rng.below(3)] + rng.below(6 * hop)
+    ending = if rng.chance(0.2) { "" } else { " for {length}ms" }
+    @add("at {at}ms {verb} r{rng.below(@relay_count)}{ending}")
+    at += rng.below(2) * length + rng.below(3 * hop)
+  }
+}
+
 // Plays the story, and checks the outcome against its own sizes.
 pub fn Story.play(self, seed: Int) -> simulation.Outcome {
   outcome = simulation.run(parser.parse(@script), seed)
