@@ -21,6 +21,8 @@
    when several want its last place.
 8. A roll never switches off a relay that holds a session, and never has two relays out at once.
 9. Changing a capacity never cuts a session off, and never loses a byte.
+10. A run never says OK while a session is left with no working relay.
+11. With no loss, a later event that does nothing changes no pause, count of sessions or verdict.
 
 ## Other rules
 - Only relays crash. Endpoints don't, and nobody forges or damages a packet.
@@ -73,10 +75,14 @@
   after four timeouts of silence.
 - After a loss, a sender resends from the first missing byte, so `resent` may count bytes that had
   arrived.
-- A run ends when its events are over, its streams are delivered and its drains and pauses have
-  ended. It's given up after 1,000 timeouts with no progress, counted from the last event. While it
-  waits only for pauses to end, it doesn't count new ones. It neither ends nor is given up during a
-  roll, whose end counts as an event.
+- A run ends when its events are over, its streams are delivered, its drains have ended and its nodes
+  have settled. That means that no session is paused, moving, held by two working relays or about to
+  look for another, and that only traffic is in flight.
+- With loss, the nodes get ten timeouts to settle. After that a run waits only for the pauses under
+  way, and counts a new one only if no working relay holds its session.
+- A run is given up after 1,000 timeouts with no progress, counted from the last event, or one for
+  each relay if that's more. It neither ends nor is given up during a roll, whose end counts as an
+  event.
 - If two spells of one kind overlap on a relay or a stream, it lasts until both have ended.
 - A script is refused if it has no sessions, or sends on or closes a stream that it has closed.
 - The report leaves out streams on which nothing was sent or closed.

@@ -42,6 +42,10 @@ option, and with 3 if the report can't be written, or 141 if that's because a pi
 has a capacity, a change of capacity or a roll gets that table in its full report too, after the
 drains.
 
+A run goes on after its last event until the nodes have settled. So with no loss, it reports the
+pauses, drains, relays and verdict that it would if it ran for ever. With loss, new pauses may never
+stop coming, so it may end before they do, but it's OK only if a working relay holds each session.
+
 ## Scripts
 A session joins a client to a host. Each of its channels is two streams: `up` from the client and
 `down` from the host. Declare a name before you use it. Events may be in any order, and those at the
@@ -208,10 +212,12 @@ That it polls its peers and learns their true loads, and that a move then ends, 
 
 When each turn begins and ends, and how, is only tested.
 
-**Proved of the verdict** (src/main.stet, src/tally.stet, src/pauses.stet), given what the simulation
-recorded:
+**Proved of the verdict** (src/main.stet, src/simulation.stet, src/tally.stet, src/pauses.stet),
+given what the simulation recorded:
 - A run exits with 0 only if every stream is intact, every pause and drain has ended, and every turn
   of a roll is `done`.
+- It exits with 0 only if, when it ends, each session is held by a relay that isn't crashed, isolated
+  or switched off. That the session would stay on a working relay is only tested.
 - A stream is intact only if the bytes read equal those written. A closed stream must have had one
   closing notice, after the close and the last byte, and an open one must have had none.
 - A session's pauses add up to the time for which it was recorded as stopped.
@@ -240,4 +246,6 @@ seven relays, windows from one byte to many segments and up to 40% loss:
   pauses a session.
 - A roll gives the same report as draining and crashing each relay by hand. With no faults, it
   finishes if the other relays have room.
+- With no loss, a run reports the same pauses, drains, relays and verdict as one that's played for 30
+  timeouts more. With any loss, up to 100%, a run ends.
 - Scripts are read as described above.

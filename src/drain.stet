@@ -20,6 +20,8 @@ data Move {
 
 type Stage = settling | offering
 
+pub fn Relay.is_moving(self) -> Bool { @move is not none }
+
 fn Move.destination(self) -> Route { @leaving.then(@peer) }
 
 // Whether both ends have paused, and all that they sent has been received.

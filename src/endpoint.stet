@@ -301,6 +301,11 @@ fn Endpoint.ask_to_join(edit self, now: Duration, edit out: List<Packet>) {
   @join_due_at = now + @config.timing.heartbeat()
 }
 
+// Whether a client could ask for a relay before a heartbeat has had time to come and put that off.
+pub fn Endpoint.may_search_soon(self, now: Duration) -> Bool {
+  @join_due_at <= now + @config.timing.timeout
+}
+
 fn Endpoint.put_off_joining(edit self, now: Duration) {
   @join_due_at = now + @config.timing.silence()
   @join_attempts = 0

@@ -33,6 +33,14 @@ pub fn Network.new(weather: Weather, seed: Int) -> Network {
   Network { weather, rng: random.new(seed) }
 }
 
+pub fn Network.is_lossy(self) -> Bool { @weather.loss > 0.0 }
+
+pub fn Network.carries_only_traffic(self) -> Bool {
+  @flights.unordered().all(flight => {
+    flight.packet is :to_relay(_, :traffic(_)) | :to_end(_, :traffic(_))
+  })
+}
+
 pub fn Network.send(edit self, now: Duration, take packet: Packet) {
   @sent += 1
   if @rng.chance(@weather.loss) {

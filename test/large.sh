@@ -66,3 +66,21 @@ grep -q '^Pauses: 300, longest 130ms.$' out
 grep -Eq '^a +200 +200 +200 .* done$' out
 grep -Eq '^b +100 +200 +0 .* done$' out
 grep -q '^Pauses: 300,' out
+
+# The client takes over 1,000 timeouts to reach the only relay that works.
+{
+  echo 'network delay 0ms'
+  for n in $(seq 2100); do echo "relays r$n"; done
+  echo 'session s on r1'
+  for n in $(seq 2099); do echo "at 0ms crash r$n"; done
+} | "$PROGRAM" --summary > out
+grep -Eq '^r2100 +- +1 +1 ' out
+
+# At this loss, some session is nearly always looking for a relay. The run has to end all the same.
+{
+  echo 'relays a b c'
+  echo 'network loss 60%'
+  for n in $(seq 1000); do echo "session s$n on a"; done
+  echo 'at 1s crash a'
+} | "$PROGRAM" --summary > out
+grep -q '^OK' out
