@@ -80,6 +80,43 @@ test "a session sits out a short isolation, and leaves in a long one" {
   expect long.is_success() and long.summary() == ["isolation 0>1 269ms"]
 }
 
+// The bulk is either new when the isolation ends, or was lost in it too.
+test "a keystroke that was typed in an isolation arrives before bulk" {
+  (direction, stream) = each(("up", 0), ("down", 1))
+  bulk_at = each(200, 100)
+  outcome = play("""
+    relays a b
+    session s on a
+    channel s/k keys window 4K
+    channel s/f bulk window 64K
+    at 100ms isolate a for 100ms
+    at 185ms send s/k {direction} "x"
+    at 185ms close s/k {direction}
+    at {bulk_at}ms send s/f {direction} 20K
+    at {bulk_at}ms close s/f {direction}
+    """)
+  expect outcome.is_success() and outcome.summary() == ["isolation 0>0 100ms"]
+  expect outcome.streams[stream].1.notice_at is some(keystroke)
+    and outcome.streams[2 + stream].1.notice_at is some(bulk)
+    and keystroke < bulk
+}
+
+test "keystrokes whose window is full hold no bulk back after an isolation" {
+  outcome = play("""
+    relays a b
+    session s on a
+    channel s/k keys window 2
+    channel s/f bulk window 64K
+    at 0ms stall s/k up for 1s
+    at 0ms send s/k up "ls"
+    at 100ms isolate a for 100ms
+    at 185ms send s/k up "x"
+    at 200ms send s/f up 20K
+    at 200ms close s/f up
+    """)
+  expect outcome.is_success() and outcome.streams[2].1.notice_at == 239ms
+}
+
 test "spells that overlap last until both have ended" {
   outcome = play(upload + "at 50ms isolate a for 60ms\nat 60ms isolate a for 10ms")
   expect outcome.summary() == ["isolation 0>0 60ms"]
