@@ -5,7 +5,13 @@ import ./endpoint { Config, Endpoint }
 import ./protocol { Leg, Packet, Route, ToEnd }
 
 // An endpoint, and every packet that it has sent. Each method is one thing that can happen to it.
-pub type Wiretap { end: Endpoint, wire: List<Packet> = [] }
+pub type Wiretap {
+  end: Endpoint,
+  timeout: Duration,
+  wire: List<Packet> = [],
+  heard_at: Duration = 0s,  // When traffic last came by its route, or it resumed on a new one.
+  in_touch_from: Size = 0,  // Where the wire had got to when a timeout of silence last ended.
+}
   // What a running end takes as sent has really gone out on its present route.
   claim if not @end.is_paused {
     every index, channel in @end.channels.all {
@@ -29,7 +35,7 @@ pub type Wiretap { end: Endpoint, wire: List<Packet> = [] }
   }
 
 pub fn Wiretap.new(config: Config, leg: Leg, terms: [Terms]) -> Wiretap {
-  Wiretap { end: Endpoint(config, leg, terms) }
+  Wiretap { end: Endpoint(config, leg, terms), timeout: config.timing.timeout }
 }
 
 pub fn Wiretap.write(edit self, channel: Size, bytes: [u8]) { @end.write(channel, bytes) }
@@ -39,12 +45,23 @@ pub fn Wiretap.close(edit self, channel: Size) { @end.close(channel) }
 pub fn Wiretap.read(edit self, now: Duration, channel: Size) { _ = @end.read(now, channel) }
 
 pub fn Wiretap.receive(edit self, now: Duration, route: Route, message: ToEnd) {
+  is_heard = match message {
+    :traffic(_) => route == @end.route
+    :resume(_) => route > @end.route
+    :pause => false
+  }
+
   @end.receive(now, route, message, edit @wire)
+  if is_heard {
+    if now - @heard_at >= @timeout { @in_touch_from = @wire.size }
+    @heard_at = now
+  }
 }
 
 pub fn Wiretap.tick(edit self, now: Duration) {
   // Before any bulk goes out, each keystroke that's within its limit has been acknowledged, or has
-  // gone out on the same route. One that was sent only before a resume doesn't count.
+  // gone out on the same route. One that was sent only before a resume doesn't count, and nor does
+  // one that was sent before or during a timeout of silence.
   claim every bulk in old @wire.size..@wire.size {
     if @wire[bulk] is :to_relay(leg, :traffic(:chunk(chunk)))
         and @end.channels.all[chunk.channel].kind is :bulk {
@@ -54,7 +71,8 @@ pub fn Wiretap.tick(edit self, now: Duration) {
             channel.sender.written(),
             channel.sender.limit,
           ) {
-            any i in 0..bulk { @wire[i].carries(leg.route, index, offset) }
+            now - @heard_at < @timeout
+              and any i in @in_touch_from..bulk { @wire[i].carries(leg.route, index, offset) }
           }
         }
       }

@@ -6,7 +6,7 @@ import ./protocol { Leg, Offer, RelayId, ToEnd }
 import ./report
 import ./roll { TurnEnd }
 import ./script { RollPlan }
-import ./stories { Millis, Percent, RelayCount, Story }
+import ./stories { Millis, Percent, RelayCount, Story, hop_time }
 
 // One session on relay a, which sends a file for about 100 ms.
 const upload = """
@@ -614,4 +614,74 @@ test "two sessions that are left with one place fail the run, wherever a search 
     at {at}ms {each("crash", "isolate")} b
     """)
   expect outcome.pauses.count(pause => pause.resumed is none) == 1
+}
+
+// How much of each of session 0's streams the script has sent within the sender's allowance.
+fn World.sendable(self, channel_count: Size) -> Map<StreamId, Int> {
+  var sizes = Map<StreamId, Int>()
+  for channel in 0..channel_count {
+    for sender in Side.all {
+      id = StreamId { session: 0, channel, sender }
+      limit = @conversations[0].end(sender).sender(channel).limit
+      sizes[id] = min(@conversations[0].tally(id).sent, limit)
+    }
+  }
+
+  sizes
+}
+
+// Channels 0 and 1 are keys, and 2 is bulk. With no jitter, a chunk takes exactly two hops.
+test "after any long isolation, no bulk arrives before a keystroke that was typed before it left" (
+  seed: Int,
+  relay_count: RelayCount,
+  delay: Millis,
+) {
+  set_time_limit(120s)
+  var rng = random.new(seed), story = Story(relay_count)
+  story.add("network repeat 10% delay {delay}ms rate {1 << rng.below(6)}\nsession s on r0")
+  for channel, kind in ["keys", "keys", "bulk"] {
+    window = if kind == "keys" { 1 << rng.below(8) } else { 4096 }
+    story.add("channel s/c{channel} {kind} window {window}")
+    for _ in 0..rng.below(60) {
+      size = rng.between(1, if kind == "keys" { 4 } else { 100 })
+      story.add("at {rng.below(600)}ms send s/c{channel} {["up", "down"][rng.below(2)]} {size}")
+    }
+  }
+
+  // An isolation lasts at least a timeout and two hops, and may catch the session in a move.
+  var at = rng.below(200)
+  for _ in 0..rng.between(1, 3) {
+    if rng.chance(0.3) {
+      story.add("at {at}ms drain r{rng.below(relay_count)} for 100ms")
+    }
+
+    at += rng.below(8 * delay + 8)
+    length = 6 * delay + 20 + rng.below(2) * rng.below(16 * delay + 80)
+    story.add("at {at}ms isolate r{rng.below(min(relay_count, 2))} for {length}ms")
+    at += rng.below(2) * length
+  }
+
+  script = parser.parse(story.script)
+  var world = World(script, seed), history = List<Map<StreamId, Int>>()
+  while world.now < 1200ms {
+    for event in script.events {
+      if event.at == world.now { world.apply(event.action) }
+    }
+
+    var out = List<Packet>()
+    while world.network.arrival(world.now) is some(packet) {
+      if packet is :to_end(leg, :traffic(:chunk(chunk))) and chunk.channel == 2 {
+        for id, typed in history[(world.now - hop_time(delay) * 2).ms()] {
+          if id.channel == 2 or id.sender == leg.side { continue }
+          expect world.conversations[0].end(leg.side).receiver(id.channel).received >= typed
+        }
+      }
+
+      world.deliver(packet, edit out)
+    }
+
+    for packet in take out { world.network.send(world.now, packet) }
+    world.step()
+    history.push(world.sendable(3))
+  }
 }
