@@ -13,7 +13,9 @@
    stays open.
 3. A move never lets anyone send me more than I've allowed: my unread bytes stay within the
    channel's limit.
-4. When my session resumes, my waiting keystrokes go out before any bulk transfer.
+4. When my session resumes, my waiting keystrokes go out before any bulk transfer. With no loss or
+   jitter, after an isolation of at least a timeout and two hops, no bulk that's sent or resent after
+   I typed a keystroke arrives before it, in either direction.
 5. A draining relay moves its quietest session first, takes on no new ones, and pulls none back from
    another relay.
 6. The command never says that all is well if a byte or a closing notice is wrong or missing.
@@ -31,8 +33,8 @@
 - Keystrokes go before bulk at all times and in both directions, so enough of them can starve it.
   Channels of one kind take turns.
 - Bulk waits only for keystrokes that may be sent, and not for those whose own window is full. That
-  goes for a resume too: if a crash swallowed the grant that would reopen the window, bulk gets a
-  round trip's start on those keystrokes.
+  goes for a resume too: if a crash or an isolation swallowed the grant that would reopen the
+  window, bulk gets a round trip's start on those keystrokes.
 - A session's quietness is the bytes that it has carried, halved and rounded down every 500 ms. A
   relay moves one session at a time.
 - A drain outlasts a crash: the relay restarts empty, and still takes no sessions until the drain

@@ -146,6 +146,14 @@ If a relay goes silent, the client asks the others in turn, and one starts with 
 two relays claim a session, both ends follow the later route. A relay that resumes a session itself
 loses to any that the ends have moved on to.
 
+A session may also sit out an isolation, on the relay that it has. An end that has heard nothing for
+a *timeout* (four of the longest hops, plus 20ms) holds its bulk back while any keystroke is
+unacknowledged, and sends those keystrokes again when it next hears. So with no loss or jitter,
+**after an isolation of at least a timeout and two hops (80ms by default),** no bulk that's sent or
+resent after a keystroke was typed arrives before it, in either direction. Keystrokes whose own
+window is full hold nothing back. A shorter isolation may be treated as packet loss, so bulk may
+overtake a keystroke that it swallowed.
+
 A full relay turns away offers and clients, except for sessions that it holds. Its answers to a peer
 say how much room it has left and when, so a drain pauses nothing for a peer that it knows is full.
 No place is reserved, so if two drains want the last one, the second is refused after a pause.
@@ -173,10 +181,12 @@ That proof uses the endpoints and relays that the command runs. It assumes that 
 packet of the session, and that an end is handed only the packets addressed to it.
 
 **Proved of an endpoint,** whatever it's told (src/endpoint_proof.stet, src/endpoint.stet):
-- Keystrokes go before bulk. After a resume, so do those that it has to send again. But bulk doesn't
-  wait for keystrokes whose own window is full.
+- Keystrokes go out before bulk. After a resume or a timeout of silence, those that aren't
+  acknowledged go out again before bulk. But bulk doesn't wait for keystrokes whose own window is
+  full. That a long isolation makes such a silence, and what then arrives first, is only tested.
 - Once it's told to pause on its route, it sends no data until it's told to resume on a later one.
-- In each millisecond when it isn't paused, it sends its whole rate or all that's ready.
+- In each millisecond when it isn't paused, it sends its whole rate or all that's ready, except for
+  bulk that it's holding back in a silence.
 - When a client looks for a relay, it asks for a later route than any that it has asked for before.
 
 **Proved of a relay** (src/relay.stet, src/drain.stet):
@@ -226,7 +236,7 @@ A drain also ends if its `for` runs out or its relay crashes. So an exit code of
 the relay handed over all of its sessions, nor that any relay is down to a lowered capacity.
 
 **Checked on every run,** by watching each stream from outside: the bytes, the closing notice, the
-sender's allowance, and that no bulk passed a keystroke that could have been sent.
+sender's allowance, and that no bulk left before a keystroke that had yet to go out on its route.
 
 **Only tested,** by examples and by generated scripts of drains, crashes and isolations, with one to
 seven relays, windows from one byte to many segments and up to 40% loss:
@@ -237,8 +247,9 @@ seven relays, windows from one byte to many segments and up to 40% loss:
 - Pauses follow on from each other, cover each outage of the session's relay, and name a cause that
   the script bears out.
 - With no loss or jitter, traffic that's sent in a reported pause waits for its end, and traffic
-  that meets none isn't delayed. A drain pauses a session once, for three to five hops, and a lost
-  relay for about four timeouts. Sessions move in the order that their scripted traffic gives.
+  that meets none isn't delayed, unless it's behind something that was lost. A drain pauses a
+  session once, for three to five hops, and a lost relay for about four timeouts. Sessions move in
+  the order that their scripted traffic gives.
 - Everything still arrives when relays have little room. With no loss or faults, a lone drain pauses
   just as many sessions as its peers have room for.
 - A drain or a client that's waiting for room carries on once it's lent. With no crash or isolation,

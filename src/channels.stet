@@ -112,6 +112,12 @@ fn Channels.next_in_turn(self, kind: Kind) -> Size? {
   found
 }
 
+// Whether each keystroke that may be sent has gone, and some have yet to be acknowledged.
+pub fn Channels.awaits_keys(self) -> Bool {
+  @next_in_turn(:keys) is none
+    and @all.any(channel => channel.kind is :keys and channel.sender.awaits_receipt())
+}
+
 pub fn Channels.sent(self) -> List<Size> { @all.map(channel => channel.sender.sent) }
 
 pub fn Channels.receipts(self) -> List<Receipt> { @all.map(channel => channel.receiver.receipt()) }
@@ -146,6 +152,20 @@ pub fn Channels.rewind_overdue(edit self, now: Duration, timeout: Duration) {
   for edit channel in @all {
     if @heard_at - channel.waiting_since >= timeout { channel.sender.rewind() }
     if not channel.sender.awaits_receipt() { channel.waiting_since = now }
+  }
+}
+
+pub fn Channels.rewind_keys(edit self) {
+  claim @all.size == old @all.size
+  claim every i, after in @all {
+    before = (old @all)[i]
+    after.has_only_sent(before)
+      and after.sender.next
+        == if after.kind is :keys { after.sender.acknowledged } else { before.sender.next }
+  }
+
+  for edit channel in @all {
+    if channel.kind is :keys { channel.sender.rewind() }
   }
 }
 

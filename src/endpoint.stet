@@ -16,12 +16,14 @@ pub data Config {
 }
 
 pub type Endpoint {
-  config: Config,
+  pub readonly config: Config,
   pub readonly session: SessionId,
   pub readonly side: Side,
   pub readonly route: Route,
   pub readonly is_paused: Bool = false,
   pub readonly channels: Channels,
+  // When it resumed on its route, or traffic last came by it.
+  pub readonly heard_at: Duration = 0s,
   receipts_due_at: Duration = 0s,
   join_due_at: Duration,  // This is put off for as long as traffic arrives.
   join_attempts: Int = 0,
@@ -30,6 +32,8 @@ pub type Endpoint {
   claim every method {
     @session == old @session and @side == old @side and @channels.all.size == old @channels.all.size
   }
+
+  claim every method { @config == old @config }
 
   // Only a relay's message stops it, starts it or changes its route.
   claim every method except [receive, pause, resume] {
@@ -119,7 +123,9 @@ pub fn Endpoint.receive(
   }
 
   // It follows the latest route that it has heard of. A `pause` stops it, and only a `resume` on a
-  // later route starts it again, from the first byte that isn't acknowledged.
+  // later route starts it again, from the first byte that isn't acknowledged. Its keystrokes also
+  // start again from there when traffic ends a lull.
+  spec ends_lull = message is :traffic(_) and route == old @route and (old self).is_in_lull(now)
   claim match message {
     :pause if route >= old @route => @route == route and @is_paused
     :resume(_) if route > old @route => @route == route
@@ -128,7 +134,12 @@ pub fn Endpoint.receive(
     else => @route == old @route
       and @is_paused == old @is_paused
       and every i, channel in @channels.all {
-        channel.sender.next == max((old @channels.all)[i].sender.next, channel.sender.acknowledged)
+        channel.sender.next
+          == if ends_lull and channel.kind is :keys {
+            channel.sender.acknowledged
+          } else {
+            max((old @channels.all)[i].sender.next, channel.sender.acknowledged)
+          }
       }
   }
 
@@ -136,7 +147,11 @@ pub fn Endpoint.receive(
 
   match message {
     :traffic(traffic) => {
-      if route == @route { @put_off_joining(now) }
+      if route == @route {
+        if @is_in_lull(now) { @channels.rewind_keys() }
+        @note_heard(now)
+      }
+
       @accept(now, traffic)  // Offsets mean the same on every route, so it's good whatever its own.
     }
     :pause | :resume(_) if route < @route => out.push(@packet(route, :superseded))
@@ -163,6 +178,8 @@ fn Endpoint.pause(edit self, now: Duration, route: Route) {
 }
 
 fn Endpoint.resume(edit self, now: Duration, route: Route, ledger: Ledger) {
+  claim @heard_at == now
+
   // Whatever the old route may have swallowed is waiting to be sent again.
   claim every channel in @channels.all { channel.sender.next == channel.sender.acknowledged }
   claim every i, channel in @channels.all {
@@ -176,7 +193,7 @@ fn Endpoint.resume(edit self, now: Duration, route: Route, ledger: Ledger) {
   @route = route
   @is_paused = false
   @receipts_due_at = now
-  @put_off_joining(now)
+  @note_heard(now)
   for index, state in ledger.sent_by(@side.other()) {
     if state.closing_notice() is some(notice) { @channels.all[index].receiver.accept(notice) }
   }
@@ -212,6 +229,17 @@ pub spec fn Endpoint.puts_keys_first(self, out: [Packet], from: Size) -> Bool {
   }
 }
 
+// Whether there's bulk in `out[from..]` only if each keystroke that was sent is acknowledged.
+pub spec fn Endpoint.sends_no_bulk_past_keys(self, out: [Packet], from: Size) -> Bool {
+  every i in from..out.size {
+    if @is_sending(:bulk, out[i]) {
+      every channel in @channels.all {
+        channel.kind is :bulk or channel.sender.next == channel.sender.acknowledged
+      }
+    }
+  }
+}
+
 // Whether each byte that a sender has passed since `before` is in `out[from..]`.
 pub spec fn Endpoint.skips_nothing(self, before: Channels, out: [Packet], from: Size) -> Bool {
   @channels.all.size == before.all.size and every channel in 0..before.all.size {
@@ -235,11 +263,14 @@ pub fn Endpoint.tick(edit self, now: Duration, edit out: List<Packet>) {
     every i in old out.size..out.size { out[i].chunk() is none }
   }
 
-  // Any other sends its whole rate or all that it can, with keystrokes before bulk.
+  // Any other sends its whole rate or all that it can, with keystrokes before bulk. But in a lull,
+  // bulk waits for them to be acknowledged.
   claim @is_paused
     or bytes_in(out[old out.size..]) == @config.rate
+    or @holds_bulk(now)
     or every channel in @channels.all { not channel.sender.is_ready() }
   claim @puts_keys_first(out, old out.size)
+  claim if @is_in_lull(now) { @sends_no_bulk_past_keys(out, old out.size) }
   claim @skips_nothing(old @channels, out, old out.size)
 
   // It sends at most one join, for a later epoch than any that it has followed or asked for.
@@ -263,22 +294,32 @@ pub fn Endpoint.tick(edit self, now: Duration, edit out: List<Packet>) {
 
   if not @is_paused {
     @channels.rewind_overdue(now, @config.timing.timeout)
-    @send_chunks(edit out)
+    @send_chunks(now, edit out)
   }
 }
 
-fn Endpoint.send_chunks(edit self, edit out: List<Packet>) {
+fn Endpoint.is_in_lull(self, now: Duration) -> Bool { now - @heard_at >= @config.timing.lull() }
+
+// In a lull, the route may have swallowed the keystrokes, and may work again at any moment. Bulk
+// that was sent then would overtake them.
+fn Endpoint.holds_bulk(self, now: Duration) -> Bool { @is_in_lull(now) and @channels.awaits_keys() }
+
+fn Endpoint.send_chunks(edit self, now: Duration, edit out: List<Packet>) {
   claim every i, channel in @channels.all { channel.has_only_sent((old @channels.all)[i]) }
   claim (old out).is_prefix_of(out)
   claim every i in old out.size..out.size { @vouches_for(out[i]) }
   claim bytes_in(out[old out.size..]) == @config.rate
+    or @holds_bulk(now)
     or every channel in @channels.all { not channel.sender.is_ready() }
   claim @puts_keys_first(out, old out.size)
+  claim if @is_in_lull(now) { @sends_no_bulk_past_keys(out, old out.size) }
   claim @skips_nothing(old @channels, out, old out.size)
   claim every i in old out.size..out.size { out[i].chunk() is not none }
 
   var budget = @config.rate
-  while budget > 0 and @channels.send(min(budget, max_segment_bytes)) is some(chunk) {
+  while budget > 0
+      and not @holds_bulk(now)
+      and @channels.send(min(budget, max_segment_bytes)) is some(chunk) {
     invariant bytes_in(out[old out.size..]) + budget == @config.rate
 
     budget -= chunk.segment.bytes.size
@@ -306,7 +347,8 @@ pub fn Endpoint.may_search_soon(self, now: Duration) -> Bool {
   @join_due_at <= now + @config.timing.timeout
 }
 
-fn Endpoint.put_off_joining(edit self, now: Duration) {
+fn Endpoint.note_heard(edit self, now: Duration) {
+  @heard_at = now
   @join_due_at = now + @config.timing.silence()
   @join_attempts = 0
 }

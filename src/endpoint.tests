@@ -52,6 +52,24 @@ test "on resuming, lost and new keystrokes go before lost bulk" {
   expect client.sent(2ms) == "A>1"
 }
 
+test "in a lull, bulk waits for keystrokes, which are resent once the route is heard from" {
+  var client = new_end()
+  nothing_came = ToEnd.traffic(:receipts([Receipt {}, Receipt {}]))
+  _ = client.answers(0ms, second, :resume(Ledger(2)))
+  client.write(keys, "l")
+  client.write(bulk, "A")
+  expect client.sent(58ms) == "l>1 A>1"
+  client.write(keys, "s")
+  client.write(bulk, "B")
+  expect client.sent(59ms) == "s>1"
+
+  // Traffic from the relay that it has left says nothing of this one.
+  _ = client.answers(60ms, first, nothing_came)
+  expect client.sent(60ms) == ""
+  _ = client.answers(61ms, second, nothing_came)
+  expect client.sent(61ms) == "ls>1 B>1"
+}
+
 test "a move doesn't give a blocked sender a fresh window" {
   var client = new_end()
   client.write(bulk, "AAAABBBB")

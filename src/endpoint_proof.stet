@@ -7,7 +7,6 @@ import ./protocol { Leg, Packet, Route, ToEnd }
 // An endpoint, and every packet that it has sent. Each method is one thing that can happen to it.
 pub type Wiretap {
   end: Endpoint,
-  timeout: Duration,
   wire: List<Packet> = [],
   heard_at: Duration = 0s,  // When traffic last came by its route, or it resumed on a new one.
   in_touch_from: Size = 0,  // Where the wire had got to when a timeout of silence last ended.
@@ -17,6 +16,18 @@ pub type Wiretap {
     every index, channel in @end.channels.all {
       every offset in channel.sender.acknowledged..channel.sender.next {
         any i in 0..@wire.size { @wire[i].carries(@end.route, index, offset) }
+      }
+    }
+  }
+
+  // Its keystrokes have gone out since the last silence ended, too.
+  claim @heard_at == @end.heard_at and @in_touch_from <= @wire.size
+  claim if not @end.is_paused {
+    every index, channel in @end.channels.all {
+      if channel.kind is :keys {
+        every offset in channel.sender.acknowledged..channel.sender.next {
+          any i in @in_touch_from..@wire.size { @wire[i].carries(@end.route, index, offset) }
+        }
       }
     }
   }
@@ -35,7 +46,11 @@ pub type Wiretap {
   }
 
 pub fn Wiretap.new(config: Config, leg: Leg, terms: [Terms]) -> Wiretap {
-  Wiretap { end: Endpoint(config, leg, terms), timeout: config.timing.timeout }
+  Wiretap { end: Endpoint(config, leg, terms) }
+}
+
+fn Wiretap.has_timed_out(self, now: Duration) -> Bool {
+  now - @heard_at >= @end.config.timing.timeout
 }
 
 pub fn Wiretap.write(edit self, channel: Size, bytes: [u8]) { @end.write(channel, bytes) }
@@ -45,6 +60,7 @@ pub fn Wiretap.close(edit self, channel: Size) { @end.close(channel) }
 pub fn Wiretap.read(edit self, now: Duration, channel: Size) { _ = @end.read(now, channel) }
 
 pub fn Wiretap.receive(edit self, now: Duration, route: Route, message: ToEnd) {
+  was_silent = @has_timed_out(now)
   is_heard = match message {
     :traffic(_) => route == @end.route
     :resume(_) => route > @end.route
@@ -53,7 +69,7 @@ pub fn Wiretap.receive(edit self, now: Duration, route: Route, message: ToEnd) {
 
   @end.receive(now, route, message, edit @wire)
   if is_heard {
-    if now - @heard_at >= @timeout { @in_touch_from = @wire.size }
+    if was_silent { @in_touch_from = @wire.size }
     @heard_at = now
   }
 }
@@ -71,7 +87,7 @@ pub fn Wiretap.tick(edit self, now: Duration) {
             channel.sender.written(),
             channel.sender.limit,
           ) {
-            now - @heard_at < @timeout
+            not @has_timed_out(now)
               and any i in @in_touch_from..bulk { @wire[i].carries(leg.route, index, offset) }
           }
         }

@@ -100,6 +100,10 @@ pub fn Timing.for_hop(longest_delay: Duration) -> Timing {
 // How often a message that may be lost is repeated.
 pub fn Timing.heartbeat(self) -> Duration { @timeout / 2 }
 
+// How long an end hears nothing before it doubts that what it sent got through. A working route is
+// never so quiet. It's a tick short of the timeout, since even a hop with no delay takes a tick.
+pub fn Timing.lull(self) -> Duration { @timeout - 1ms }
+
 // How long a relay waits for a peer's answer, and then relies on it.
 pub fn Timing.peer_timeout(self) -> Duration { @timeout * 2 }
 
