@@ -101,6 +101,27 @@ test "a keystroke that was typed in an isolation arrives before bulk" {
     and keystroke < bulk
 }
 
+// Relay a misses b's acceptance, and makes its offer again just after b has restarted.
+test "a keystroke that a crash swallowed arrives before bulk, when a repeated offer ends the pause" {
+  outcome = play("""
+    relays a b
+    session s on a
+    channel s/k keys window 4K
+    channel s/f bulk window 64K
+    at 100ms drain a
+    at 141ms isolate a for 80ms
+    at 225ms crash b for 0ms
+    at 220ms send s/k up "x"
+    at 220ms close s/k up
+    at 240ms send s/f up 2K
+    at 240ms close s/f up
+    """)
+  expect outcome.is_success()
+  expect outcome.streams[0].1.notice_at is some(keystroke)
+    and outcome.streams[2].1.notice_at is some(bulk)
+    and keystroke < bulk
+}
+
 test "keystrokes whose window is full hold no bulk back after an isolation" {
   outcome = play("""
     relays a b
