@@ -6,7 +6,7 @@ import ./protocol { Leg, Offer, RelayId, ToEnd }
 import ./report
 import ./roll { TurnEnd }
 import ./script { RollPlan }
-import ./stories { Millis, Percent, RelayCount, Story, hop_time }
+import ./stories { Millis, Percent, RelayCount, Story }
 
 // One session on relay a, which sends a file for about 100 ms.
 const upload = """
@@ -652,6 +652,33 @@ fn World.sendable(self, channel_count: Size) -> Map<StreamId, Int> {
 }
 
 // Channels 0 and 1 are keys, and 2 is bulk. With no jitter, a chunk takes exactly two hops.
+fn expect_keys_arrive_first(text: Str, seed: Int, end: Duration) {
+  script = parser.parse(text)
+  hop = max(script.weather.delay, 1ms)
+  var world = World(script, seed), history = List<Map<StreamId, Int>>()
+  while world.now < end {
+    for event in script.events {
+      if event.at == world.now { world.apply(event.action) }
+    }
+
+    var out = List<Packet>()
+    while world.network.arrival(world.now) is some(packet) {
+      if packet is :to_end(leg, :traffic(:chunk(chunk))) and chunk.channel == 2 {
+        for id, typed in history[(world.now - hop * 2).ms()] {
+          if id.channel == 2 or id.sender == leg.side { continue }
+          expect world.conversations[0].end(leg.side).receiver(id.channel).received >= typed
+        }
+      }
+
+      world.deliver(packet, edit out)
+    }
+
+    for packet in take out { world.network.send(world.now, packet) }
+    world.step()
+    history.push(world.sendable(3))
+  }
+}
+
 test "after any long isolation, no bulk arrives before a keystroke that was typed before it left" (
   seed: Int,
   relay_count: RelayCount,
@@ -679,30 +706,35 @@ test "after any long isolation, no bulk arrives before a keystroke that was type
     at += rng.below(8 * delay + 8)
     length = 6 * delay + 20 + rng.below(2) * rng.below(16 * delay + 80)
     story.add("at {at}ms isolate r{rng.below(min(relay_count, 2))} for {length}ms")
+    if rng.chance(0.3) {
+      relay = rng.below(relay_count)
+      story.add(
+        "at {at + rng.below(length)}ms crash r{relay} for {rng.below(2) * rng.below(100)}ms"
+      )
+    }
+
     at += rng.below(2) * length
   }
 
-  script = parser.parse(story.script)
-  var world = World(script, seed), history = List<Map<StreamId, Int>>()
-  while world.now < 1200ms {
-    for event in script.events {
-      if event.at == world.now { world.apply(event.action) }
-    }
+  expect_keys_arrive_first(story.script, seed, 1200ms)
+}
 
-    var out = List<Packet>()
-    while world.network.arrival(world.now) is some(packet) {
-      if packet is :to_end(leg, :traffic(:chunk(chunk))) and chunk.channel == 2 {
-        for id, typed in history[(world.now - hop_time(delay) * 2).ms()] {
-          if id.channel == 2 or id.sender == leg.side { continue }
-          expect world.conversations[0].end(leg.side).receiver(id.channel).received >= typed
-        }
-      }
-
-      world.deliver(packet, edit out)
-    }
-
-    for packet in take out { world.network.send(world.now, packet) }
-    world.step()
-    history.push(world.sendable(3))
-  }
+test "no bulk overtakes a keystroke, whenever a relay restarts during a move to it" {
+  set_time_limit(120s)
+  script = """
+    relays a b
+    session s on a
+    channel s/c0 keys window 1K
+    channel s/c1 keys window 1K
+    channel s/c2 bulk window 1K
+    network rate 2
+    at 0ms drain a
+    at {each(35, 41, 55)}ms isolate a for {each(80, 100)}ms
+    at {40 + 10 * each(0..14)}ms crash b for {each(0, 10)}ms
+    at 60ms type s/c0 up "{"k".repeat(30)}" every 5ms
+    at 60ms type s/c1 down "{"k".repeat(30)}" every 5ms
+    at 60ms send s/c2 up 300
+    at 60ms send s/c2 down 300
+    """
+  expect_keys_arrive_first(script, 1, 600ms)
 }
