@@ -259,4 +259,6 @@ seven relays, windows from one byte to many segments and up to 40% loss:
   finishes if the other relays have room.
 - With no loss, a run reports the same pauses, drains, relays and verdict as one that's played for 30
   timeouts more. With any loss, up to 100%, a run ends.
+- With no loss or jitter, no bulk overtakes a keystroke across drains, crashes and isolations of at
+  least a timeout and two hops.
 - Scripts are read as described above.

@@ -339,7 +339,10 @@ fn Relay.consider(edit self, now: Duration, offer: Offer) -> ToPeer {
   is_repeat = @route_of(id) is some(held) and held >= route
   if not is_repeat {
     if not @admits(id) { return :refused(id, route, @room(now)) }
-    @sessions[id] = Session { route, ledger, recent_bytes, resume_due_at: [now, now] }
+
+    // It may have accepted this offer before a crash. The ends resend only on a later route.
+    fresh = Route { ..route, restarts: route.restarts + @restarts }
+    @sessions[id] = Session { route: fresh, ledger, recent_bytes, resume_due_at: [now, now] }
   }
 
   :accepted(id, route, @room(now))

@@ -11,7 +11,12 @@ pub data StreamId { session: SessionId, channel: Size, sender: Side }
 
 // Which relay carries a session. Each change of relay makes a later route, and an endpoint follows
 // the latest that it has heard of. So if two relays claim a session, both ends choose the same one.
-pub data Route { epoch: Int, relay: RelayId, resumptions: Int = 0 }
+pub data Route {
+  epoch: Int,
+  relay: RelayId,
+  restarts: Size = 0,  // For a route that was offered, how often the relay had restarted by then.
+  resumptions: Int = 0,
+}
 
 pub Route is Ordered
 

@@ -1,5 +1,5 @@
 // The rules that a relay follows. It's given the time and its packets, and adds those that it sends
-// to `out`. It keeps nothing through a crash.
+// to `out`. It keeps no session through a crash.
 part drain
 
 import ./ledger { Ledger, Side, StreamState, note_receipts }
@@ -24,6 +24,7 @@ pub type Relay {
   timing: Timing,
   pub readonly capacity_setting: Capacity?,  // The capacity that it was last given.
   pub readonly is_draining: Bool = false,
+  restarts: Size = 0,
   sessions: Map<SessionId, Session> = Map(),
   halving_due_at: Duration = 0s,
   peers: Map<RelayId, Peer> = Map(),
@@ -71,12 +72,16 @@ pub fn Relay.new(id: RelayId, relay_count: Size, timing: Timing, capacity: Capac
   Relay { id, relay_count, timing, capacity_setting: capacity }
 }
 
-// What's left after a crash: just the relay's settings.
+// What's left after a crash: just the relay's settings, and a count of its restarts.
 pub fn Relay.restarted(self) -> Relay {
   claim result.sessions.is_empty() and result.is_draining == @is_draining
   claim result.capacity_setting == @capacity_setting and result.capacity() == @capacity_setting
 
-  Relay { ..Relay(@id, @relay_count, @timing, @capacity_setting), is_draining: @is_draining }
+  Relay {
+    ..Relay(@id, @relay_count, @timing, @capacity_setting),
+    is_draining: @is_draining,
+    restarts: @restarts + 1,
+  }
 }
 
 pub fn Relay.set_draining(edit self, is_draining: Bool) { @is_draining = is_draining }

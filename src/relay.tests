@@ -196,7 +196,7 @@ test "a relay gives its last place to the first that asks, and has it again once
   }
 
   expect relay.sessions.keys() == [0]
-  _ = relay.answers(0s, leg(:host), :superseded)
+  _ = relay.answers(0s, leg(:host, relay.sessions[0].route), :superseded)
   _ = relay.answers(0s, leg(:client, session: 1), :join(1))
   expect relay.sessions.keys() == [1]
 }

@@ -116,7 +116,7 @@ test "a keystroke that a crash swallowed arrives before bulk, when a repeated of
     at 240ms send s/f up 2K
     at 240ms close s/f up
     """)
-  expect outcome.is_success()
+  expect outcome.is_success() and outcome.summary() == ["drain 0>1 30ms", "crash 1>1 25ms"]
   expect outcome.streams[0].1.notice_at is some(keystroke)
     and outcome.streams[2].1.notice_at is some(bulk)
     and keystroke < bulk
