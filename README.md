@@ -75,8 +75,9 @@ that line allows.
 
 The simulation steps through every millisecond. As a guide, it takes 10 to 20 seconds to play a 1 GiB
 transfer, a day of one idle session, or the drain of 1,000 sessions. It needs about 8 bytes of memory
-for each byte in flight, so filling a window of 256M takes 2 GB. A roll is played to its end, so
-with 200 sessions, each minute of its turns takes about half a second.
+for each byte in flight, so filling a window of 256M takes 2 GB. That's given back once they've been
+read and acknowledged, whether or not the stream is closed. A roll is played to its end, so with 200
+sessions, each minute of its turns takes about half a second.
 
 ## Rolling maintenance
 In its turn, a relay drains, and is switched off in the millisecond that it holds no sessions. After
@@ -261,4 +262,5 @@ seven relays, windows from one byte to many segments and up to 40% loss:
   timeouts more. With any loss, up to 100%, a run ends.
 - With no loss or jitter, no bulk overtakes a keystroke across drains, crashes and isolations of at
   least a timeout and two hops.
+- Transfers that are over take no memory to speak of (test/memory.sh).
 - Scripts are read as described above.

@@ -1,6 +1,7 @@
 // The receiving end of a stream. It puts segments back in order, and holds their bytes until the
 // application reads them.
 import ./stream { Receipt, Segment }
+import ./trimmer { Trimmer }
 
 // What one read gives the application. If the stream closes, it does so after `bytes`.
 pub data Delivery { bytes: List<u8>, closes: Bool = false }
@@ -12,6 +13,7 @@ pub type Receiver {
   pub readonly slots: Deque<u8?> = Deque(),  // The bytes from `consumed` on, with none in the gaps.
   pub readonly end: Size? = none,  // The stream's size, once the closing notice has arrived.
   pub readonly is_closed: Bool = false,  // The application has been given that notice.
+  trimmer: Trimmer = Trimmer(),
 }
   claim @slots.size <= @window
   claim @consumed <= @received <= @consumed + @slots.size
@@ -81,6 +83,7 @@ pub fn Receiver.read(edit self) -> Delivery {
   claim @is_closed == (old @is_closed or result.closes)
   claim result.closes == (@end == @received and not old @is_closed)
 
+  @trimmer.trim(edit @slots)
   bytes =
     List.filled_by(@received - @consumed, i => @slots[i] else panic("a gap before `received`"))
   spec before = @slots

@@ -1,6 +1,7 @@
 // The sending end of a stream. It keeps each byte until the receiver has acknowledged it, so that
 // relays needn't keep any.
 import ./stream { Receipt, Segment }
+import ./trimmer { Trimmer }
 
 // How far the closing notice has got.
 pub type Closing = open | waiting | sent | acknowledged
@@ -12,6 +13,7 @@ pub type Sender {
   pub readonly sent: Size = 0,             // The furthest that `next` has ever been.
   pub readonly kept: Deque<u8> = Deque(),  // The bytes from `acknowledged` on.
   pub readonly closing: Closing = :open,
+  trimmer: Trimmer = Trimmer(),
 }
   claim @acknowledged <= @next <= @sent <= @acknowledged + @kept.size
   claim @sent <= @limit
@@ -88,6 +90,7 @@ pub fn Sender.acknowledge(edit self, receipt: Receipt) {
   claim @follows(old self, receipt)
   claim @next == max(old @next, receipt.received)
 
+  @trimmer.trim(edit @kept)
   for _ in @acknowledged..receipt.received { @kept.pop_front() }
   @acknowledged = max(@acknowledged, receipt.received)
   @next = max(@next, receipt.received)

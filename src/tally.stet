@@ -3,6 +3,7 @@
 import ./protocol { Route }
 import ./receiver { Delivery }
 import ./stream { Segment }
+import ./trimmer { Trimmer }
 
 pub table Fault | text: Str {
   wrong_bytes   | "the bytes received aren't those sent"
@@ -25,6 +26,7 @@ pub type Tally {
   pub readonly notice_at: Duration? = none,
   pub readonly fault: Fault? = none,  // The first that was seen.
   unread: Deque<u8> = Deque(),
+  trimmer: Trimmer = Trimmer(),
   transmitted: Int = 0,  // The furthest offset that has been on the wire.
   latest_route: Route? = none,
   transmitted_on_route: Int = 0,
@@ -80,6 +82,7 @@ pub fn Tally.note_delivery(edit self, now: Duration, delivery: Delivery) {
     @fault is none
   }
 
+  @trimmer.trim(edit @unread)
   for byte in delivery.bytes {
     if @unread.pop_front() != byte { @fault = @fault else :wrong_bytes }
   }
