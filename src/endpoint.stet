@@ -22,8 +22,7 @@ pub type Endpoint {
   pub readonly route: Route,
   pub readonly is_paused: Bool = false,
   pub readonly channels: Channels,
-  // When it resumed on its route, or traffic last came by it.
-  pub readonly heard_at: Duration = 0s,
+  pub readonly lull_at: Duration,  // A resume, or traffic on its route, puts this off.
   receipts_due_at: Duration = 0s,
   join_due_at: Duration,  // This is put off for as long as traffic arrives.
   join_attempts: Int = 0,
@@ -54,6 +53,7 @@ pub fn Endpoint.new(config: Config, leg: Leg, terms: [Terms]) -> Endpoint {
     side: leg.side,
     route: leg.route,
     channels: Channels(terms),
+    lull_at: config.timing.lull(),
     join_due_at: config.timing.silence(),
   }
 }
@@ -178,7 +178,7 @@ fn Endpoint.pause(edit self, now: Duration, route: Route) {
 }
 
 fn Endpoint.resume(edit self, now: Duration, route: Route, ledger: Ledger) {
-  claim @heard_at == now
+  claim @lull_at == now + @config.timing.lull()
 
   // Whatever the old route may have swallowed is waiting to be sent again.
   claim every channel in @channels.all { channel.sender.next == channel.sender.acknowledged }
@@ -298,7 +298,7 @@ pub fn Endpoint.tick(edit self, now: Duration, edit out: List<Packet>) {
   }
 }
 
-fn Endpoint.is_in_lull(self, now: Duration) -> Bool { now - @heard_at >= @config.timing.lull() }
+fn Endpoint.is_in_lull(self, now: Duration) -> Bool { now >= @lull_at }
 
 // In a lull, the route may have swallowed the keystrokes, and may work again at any moment. Bulk
 // that was sent then would overtake them.
@@ -348,7 +348,7 @@ pub fn Endpoint.may_search_soon(self, now: Duration) -> Bool {
 }
 
 fn Endpoint.note_heard(edit self, now: Duration) {
-  @heard_at = now
+  @lull_at = now + @config.timing.lull()
   @join_due_at = now + @config.timing.silence()
   @join_attempts = 0
 }

@@ -21,7 +21,7 @@ pub type Wiretap {
   }
 
   // Its keystrokes have gone out since the last silence ended, too.
-  claim @heard_at == @end.heard_at and @in_touch_from <= @wire.size
+  claim @end.lull_at <= @heard_at + @end.config.timing.timeout and @in_touch_from <= @wire.size
   claim if not @end.is_paused {
     every index, channel in @end.channels.all {
       if channel.kind is :keys {
@@ -50,7 +50,7 @@ pub fn Wiretap.new(config: Config, leg: Leg, terms: [Terms]) -> Wiretap {
 }
 
 fn Wiretap.has_timed_out(self, now: Duration) -> Bool {
-  now - @heard_at >= @end.config.timing.timeout
+  now >= @heard_at + @end.config.timing.timeout
 }
 
 pub fn Wiretap.write(edit self, channel: Size, bytes: [u8]) { @end.write(channel, bytes) }

@@ -10,13 +10,18 @@ pub fn Trimmer.new() -> Trimmer { Trimmer {} }
 
 // Call it before each round of pops, so that it sees the queue at its fullest. It waits until the
 // queue has mostly emptied, so that a busy one isn't copied again and again.
-pub fn Trimmer.trim<T: Copy>(edit self, edit queue: Deque<T>) {
-  claim queue.size == old queue.size and identical(queue.items(), old queue.items())
-
-  @most = max(@most, queue.size)
-  if queue.size < @most / 8 {
-    // `shrink_to_fit` would visit all the spare room too.
-    queue = Deque.of(List.filled_by(queue.size, i => queue[i]))
+pub inline fn Trimmer.trim<T: Copy>(edit self, edit queue: Deque<T>) {
+  if queue.size > @most {
+    @most = queue.size
+  } else if queue.size * 8 < @most {
+    shrink(edit queue)
     @most = queue.size
   }
+}
+
+// `shrink_to_fit` would visit all the spare room too.
+fn shrink<T: Copy>(edit queue: Deque<T>) {
+  claim queue.size == old queue.size and identical(queue.items(), old queue.items())
+
+  queue = Deque.of(List.filled_by(queue.size, i => queue[i]))
 }
