@@ -1,11 +1,7 @@
 # Notes
 
 ## Open questions
-- What should `at TIME capacity RELAY N` do if the relay holds more than N sessions? It can't have a
-  capacity of N at once without breaking rule 7 or rule 9. For now both rules are kept: the relay
-  takes no new session, and its capacity is what it holds, falling to N as sessions leave. So if a
-  run ends first, the `capacity` column shows more than N, and the run may still be OK. Should the
-  column show N, as an exception to rule 7? Or should the relay move its surplus, or the run fail?
+None.
 
 ## Rules that must always hold
 1. I get every byte of a channel once and in order, whatever is moved, lost or crashed.
@@ -52,7 +48,8 @@
   crashed or switched off, and outlasts those. Other nodes learn of it only when they next ask.
 - A capacity never falls below the sessions that the relay holds. If it's set lower, the relay is
   full, moves nothing because of that, and gives up each place that's freed until it's down to the
-  setting. A crash frees them all, so only that many sessions can come back.
+  setting. A crash frees them all, so only that many sessions can come back, and the surplus may be
+  stranded.
 - A drain picks the least loaded peer with room, and pauses nothing for one that it knows is full or
   has just filled. It knows what the peer's latest answer said. No place is reserved, so a move whose
   place is taken meanwhile, by a session or a lower capacity, is refused, and fails like any other. A
@@ -69,7 +66,7 @@
   events. A relay is switched off at the end of a millisecond, once its packets have left.
 - A roll looks only at the relay whose turn it is. It carries on while the script has others down.
 - A pause lasts from when either end stops, or the relay is lost, until both ends are on one working
-  relay. It leaves out any wait for a lost packet to be resent.
+  relay.
 - A pause's cause is `drain`, `crash`, `isolation`, or `silence` if lost heartbeats made the client
   leave a working relay, even one that's draining. A move that fails is a pause from a relay to
   itself.

@@ -42,6 +42,10 @@ option, and with 3 if the report can't be written, or 141 if that's because a pi
 has a capacity, a change of capacity or a roll gets that table in its full report too, after the
 drains.
 
+A pause lasts from when either end stops, or the relay is lost, until both ends are on one working
+relay. It leaves out any wait for a resend, so traffic may be held up for longer than its pause. Lost
+packets alone, even all of them, aren't a pause.
+
 A run goes on after its last event until the nodes have settled. So with no loss, it reports the
 pauses, drains, relays and verdict that it would if it ran for ever. With loss, new pauses may never
 stop coming, so it may end before they do, but it's OK only if a working relay holds each session.

@@ -487,6 +487,25 @@ test "the table shows the capacity in force, while sessions use places that were
   expect_summary(script, summary, exit_code: 0)
 }
 
+test "a crash may strand the sessions whose places were taken back" with scenarios {
+  script = """
+    relays a
+    session s on a
+    session t on a
+    at 1s capacity a 1
+    at 2s crash a for 10ms
+    """
+  summary = """
+    relay  capacity  most  at end  off at  back at  roll
+    a             1     2       1       -        -  -
+
+    Pauses: 2, longest unended.
+    FAILED: 1 session still paused.
+
+    """
+  expect_summary(script, summary, exit_code: 1)
+}
+
 test "a change of capacity to 0, or for a while, is refused" with scenarios {
   script = "relays a b\nsession s1 on a\n"
   with_tool(() => {

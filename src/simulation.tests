@@ -138,6 +138,19 @@ test "keystrokes whose window is full hold no bulk back after an isolation" {
   expect outcome.is_success() and outcome.streams[2].1.notice_at == 239ms
 }
 
+test "lost packets aren't a pause, and nor is the wait for a resend" {
+  lost = play("relays a b\nsession s on a\nnetwork loss 100%\nat 10s capacity b 1")
+  expect lost.is_success() and lost.pauses == []
+  late = play("""
+    relays a b
+    session s on a
+    channel s/k keys window 4K
+    at 100ms close s/k up
+    at 110ms isolate a for 1ms
+    """)
+  expect late.summary() == ["isolation 0>0 1ms"] and late.streams[0].1.notice_at == 190ms
+}
+
 test "spells that overlap last until both have ended" {
   outcome = play(upload + "at 50ms isolate a for 60ms\nat 60ms isolate a for 10ms")
   expect outcome.summary() == ["isolation 0>0 60ms"]
