@@ -114,6 +114,14 @@ fn Channels.next_in_turn(self, kind: Kind) -> Size? {
 
 // Whether each keystroke that may be sent has gone, and some have yet to be acknowledged.
 pub fn Channels.awaits_keys(self) -> Bool {
+  // Keystrokes that are only waiting for room in their window don't count.
+  claim if result {
+    any channel in @all {
+      channel.kind is :keys
+        and (channel.sender.acknowledged < channel.sender.sent or channel.sender.closing is :sent)
+    }
+  }
+
   @next_in_turn(:keys) is none
     and @all.any(channel => channel.kind is :keys and channel.sender.awaits_receipt())
 }

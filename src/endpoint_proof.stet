@@ -20,8 +20,11 @@ pub type Wiretap {
     }
   }
 
+  // It's in a lull once it has heard nothing for a tick short of a timeout, and no sooner.
+  claim @end.lull_at == @heard_at + (@end.config.timing.timeout - 1ms)
+
   // Its keystrokes have gone out since the last silence ended, too.
-  claim @end.lull_at <= @heard_at + @end.config.timing.timeout and @in_touch_from <= @wire.size
+  claim @in_touch_from <= @wire.size
   claim if not @end.is_paused {
     every index, channel in @end.channels.all {
       if channel.kind is :keys {
