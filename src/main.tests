@@ -71,6 +71,38 @@ test "a run that loses bytes says so, and exits with 1" with scenarios {
   })
 }
 
+test "a channel that's half closed before a move can be used and closed after it" with scenarios {
+  script = """
+    relays a b
+    session s on a
+    channel s/sh keys window 4
+    at 0ms close s/sh down  # half closed before the move
+    at 100ms drain a
+    at 140ms send s/sh up "exit"
+    at 140ms close s/sh up
+    """
+  report = """
+    a began to drain at 100ms, and was empty at 160ms.
+
+    paused at  session  cause  from  to  pause
+        130ms  s        drain  a     b    30ms
+
+    session  pauses  longest  total
+    s             1     30ms   30ms
+
+    stream     sent  received  resent  most unread  window  closed at  result
+    s/sh up       4         4       0            4       4      180ms  same
+    s/sh down     0         0       0            0       4       20ms  same
+
+    The run took 181ms, and the network lost 0 of 47 packets.
+    OK: every stream was received as it was sent.
+
+    """
+  scenarios.run(main, autostart: false, files: [("plans/half.relay", script)], () => {
+    expect run_command("plans/half.relay") == CommandResult { stdout: report }
+  })
+}
+
 test "a report says how each drain ended" with scenarios {
   with_tool(() => {
     drains = "at 0ms drain b for 5ms\nat 10ms drain a\nat 500ms drain b\nat 1s crash b for 0ms"
@@ -105,9 +137,24 @@ test "a script that can't be used exits with 2" with scenarios {
   with_tool(() => {
     expect run_command("x") == refusal("\"x\": no such file or folder")
     expect run_command("", input: "") == refusal("the script has no sessions")
+    expect run_command("", input: "relays a b\nat 100ms drain a\n")
+      == refusal("the script has no sessions")
     expect run_command("", input: "\nsession s on a")
       == refusal("line 2: no relay `a` is declared above")
     expect run_command("--help").stdout.contains("usage")
+  })
+}
+
+test "a send that comes after a close is refused, even on an earlier line" with scenarios {
+  script = """
+    relays a b
+    session s on a
+    channel s/k keys window 4K
+    at 2s send s/k up "x"
+    at 1s close s/k up
+    """
+  with_tool(() => {
+    expect run_command("", input: script) == refusal("line 4: line 5 has closed s/k up by then")
   })
 }
 
@@ -171,6 +218,28 @@ test "a client that finds no room is left paused" with scenarios {
   expect_summary(script, summary, exit_code: 1)
 }
 
+test "a move that's refused the last place counts as a pause" with scenarios {
+  script = """
+    relays a b c
+    capacity c 1
+    session s on a
+    session t on b
+    at 100ms drain a
+    at 100ms drain b for 5s
+    """
+  summary = """
+    relay  capacity  most  at end  off at  back at  roll
+    a             -     1       0       -        -  -
+    b             -     1       1       -        -  -
+    c             1     1       1       -        -  -
+
+    Pauses: 2, longest 40ms.
+    OK: every stream was received as it was sent.
+
+    """
+  expect_summary(script, summary, exit_code: 0)
+}
+
 test "a script with more sessions on a relay than its capacity is refused" with scenarios {
   with_tool(() => {
     expect run_command("", input: "relays a b\nsession s1 on a\nsession s2 on a\ncapacity a 1\n")
@@ -192,6 +261,97 @@ test "any script has a summary, which counts sessions that were lost at once" wi
     script = "relays a b\nsession s on a\n"
     expect run_command("--summary", input: script + "at 0ms crash a").stdout == summary
     expect run_command("--summary", input: script).stdout.contains("Pauses: 0, longest 0ms.\n")
+  })
+}
+
+test "a stream that's stalled for good fails the run, though its session moves" with scenarios {
+  script = """
+    relays a b
+    session s on a
+    channel s/f bulk window 1K
+    at 0ms stall s/f up
+    at 0ms send s/f up 2K
+    at 100ms drain a
+    """
+  summary = """
+    relay  capacity  most  at end  off at  back at  roll
+    a             -     1       0       -        -  -
+    b             -     1       1       -        -  -
+
+    Pauses: 1, longest 30ms.
+    FAILED: 1 stream wrong or incomplete.
+
+    """
+  with_tool(() => {
+    expect run_command("--summary", input: script)
+      == CommandResult { exit_code: 1, stdout: summary }
+  })
+}
+
+test "a verdict names each kind of problem" with scenarios {
+  script = """
+    relays a b
+    session s on a
+    session t on b
+    channel s/k keys window 4K
+    at 100ms crash a
+    at 100ms drain b
+    at 200ms send s/k up "x"
+    """
+  summary = """
+    relay  capacity  most  at end  off at  back at  roll
+    a             -     1       0       -        -  -
+    b             -     1       1       -        -  -
+
+    Pauses: 1, longest unended.
+    FAILED: 1 stream wrong or incomplete, 1 session still paused, 1 relay not drained.
+
+    """
+  with_tool(() => {
+    expect run_command("--summary", input: script)
+      == CommandResult { exit_code: 1, stdout: summary }
+  })
+}
+
+test "isolations that overlap make one pause, in whichever order they're written" with scenarios {
+  script = """
+    relays a b
+    session s on a
+    at 150ms isolate a for 50ms
+    at 100ms isolate a for 60ms
+    """
+  summary = """
+    relay  capacity  most  at end  off at  back at  roll
+    a             -     1       1       -        -  -
+    b             -     0       0       -        -  -
+
+    Pauses: 1, longest 100ms.
+    OK: every stream was received as it was sent.
+
+    """
+  with_tool(() => {
+    expect run_command("--summary", input: script) == CommandResult { stdout: summary }
+  })
+}
+
+test "a network that loses every packet pauses no idle session" with scenarios {
+  script = """
+    relays a b
+    session s on a
+    network loss 100%
+    at 10s capacity b 1
+    """
+  summary = """
+    relay  capacity  most  at end  off at  back at  roll
+    a             -     1       1       -        -  -
+    b             1     0       0       -        -  -
+
+    Pauses: 0, longest 0ms.
+    OK: every stream was received as it was sent.
+
+    """
+  with_tool(() => {
+    expect run_command("--summary --seed 7", input: script) == CommandResult { stdout: summary }
   })
 }
 
