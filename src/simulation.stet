@@ -1,5 +1,7 @@
 // Plays a script, one millisecond at a time. The nodes know only what their packets tell them, and
 // this module alone sees them all.
+part ending, observation, transit
+
 import ./conversation { Conversation, first_route }
 import ./endpoint { Config }
 import ./ledger { Side }
@@ -10,12 +12,6 @@ import ./protocol { Capacity, Packet, Route, SessionId, StreamId, Timing }
 import ./roll { Roll, Turn }
 import ./script { Action, Condition, Script }
 import ./tally { Tally }
-
-// After the last event, a run is given up if this many timeouts pass with no progress.
-const patience = 1000
-
-// With loss the nodes may never settle, so they're given this many timeouts once the work is done.
-const lossy_settling = 10
 
 // How many sessions a relay held, and the capacity that was in force at the end.
 pub data Occupancy { most: Size, at_end: Size, capacity: Capacity? }
@@ -130,165 +126,6 @@ fn World.step(edit self) {
   for id in 0..@stopwatches.size { @observe(id) }
   if edit @roll is some(roll) { roll.after_tick(@now, edit @machines) }
   @now += 1ms
-}
-
-// Plays the rest of any roll. Then it runs on until the work is done and the nodes have settled, or
-// progress stops.
-fn World.finish(edit self) {
-  // A session that's left with no working relay has a pause that hasn't ended, so the run fails.
-  claim @hides_no_stranded_session()
-
-  @step()
-  while @roll is some(roll) and not roll.is_over() { @step() }
-
-  var least_left = @work_left(), progress_at = @now
-  while least_left > 0 {
-    if @has_lost_patience(progress_at) { return }
-    @step()
-    left = @work_left()
-    if left < least_left {
-      least_left = left
-      progress_at = @now
-    }
-  }
-
-  while not @is_settled() and not @has_lost_patience(progress_at) {
-    if @network.is_lossy() and @now - progress_at >= @timing.timeout * lossy_settling {
-      return @wait_out_pauses(progress_at)
-    }
-
-    @step()
-  }
-}
-
-// With loss there might always be one more pause. So this counts a new one only if no working relay
-// holds its session.
-fn World.wait_out_pauses(edit self, progress_at: Duration) {
-  claim if (old self).hides_no_stranded_session() { @hides_no_stranded_session() }
-
-  while @has_pause() and not @has_lost_patience(progress_at) {
-    @run_nodes()
-    for id in 0..@stopwatches.size {
-      if @stopwatches[id].is_paused() or @is_stranded(id) { @observe(id) }
-    }
-
-    @now += 1ms
-  }
-}
-
-spec fn World.hides_no_stranded_session(self) -> Bool {
-  every id, watch in @stopwatches { watch.is_paused() or @is_held(id) }
-}
-
-// Whether a working relay holds the session.
-spec fn World.is_held(self, id: SessionId) -> Bool {
-  any machine in @machines {
-    machine.is_reachable() and machine.relay.route_of(id) is not none
-  }
-}
-
-fn World.holder_count(self, id: SessionId) -> Size {
-  @machines.count(machine => machine.is_reachable() and machine.relay.route_of(id) is not none)
-}
-
-// The first test only saves asking every relay.
-fn World.is_stranded(self, id: SessionId) -> Bool {
-  @flowing_route(id) is none and @holder_count(id) == 0
-}
-
-fn World.has_pause(self) -> Bool { @stopwatches.any(watch => watch.is_paused()) }
-
-// Whether, once the work is done, only an event or a lost packet could pause or move a session.
-fn World.is_settled(self) -> Bool {
-  if @has_pause() or @machines.any(each => each.is_reachable() and each.relay.is_moving()) {
-    return false
-  }
-
-  for id, conversation in @conversations {
-    if conversation.end(:client).may_search_soon(@now) or @holder_count(id) != 1 { return false }
-  }
-
-  @network.carries_only_traffic()
-}
-
-// The bytes and closing notices to deliver, and the sessions to move.
-fn World.work_left(self) -> Int {
-  @conversations.sum(conversation => conversation.outstanding())
-    + @machines.sum(machine => machine.sessions_to_move())
-}
-
-// A client asks two relays in a timeout, and has to have time to ask them all.
-fn World.has_lost_patience(self, progress_at: Duration) -> Bool {
-  @now - progress_at >= @timing.timeout * max(patience, @machines.size)
-}
-
-fn World.run_nodes(edit self) {
-  var out = List<Packet>()
-  while @network.arrival(@now) is some(packet) { @deliver(packet, edit out) }
-  for edit machine in @machines { machine.tick(@now, edit out) }
-  for edit conversation in @conversations { conversation.tick(@now, edit out) }
-  for packet in take out {
-    if @can_leave(packet) { @network.send(@now, packet) }
-  }
-}
-
-fn World.can_leave(self, packet: Packet) -> Bool {
-  match packet {
-    :to_relay(_, _) => true
-    :to_end(leg, _) => @machines[leg.route.relay].is_reachable()
-    :to_peer(from, _, _) => @machines[from].is_reachable()
-  }
-}
-
-fn World.deliver(edit self, packet: Packet, edit out: List<Packet>) {
-  match packet {
-    :to_end(leg, message) => @conversations[leg.session].receive(@now, leg, message, edit out)
-    :to_relay(leg, message) => {
-      edit machine = @machines[leg.route.relay]
-      if not machine.is_reachable() { return }
-      is_asking = message is :join(_) and machine.relay.route_of(leg.session) != leg.route
-      machine.receive(@now, leg, message, edit out)
-      if is_asking and machine.relay.route_of(leg.session) == leg.route {
-        @joined.add((leg.session, leg.route))
-      }
-    }
-    :to_peer(from, to, message) => {
-      edit machine = @machines[to]
-      if machine.is_reachable() { machine.receive_from_peer(@now, from, message, edit out) }
-    }
-  }
-}
-
-fn World.observe(edit self, id: SessionId) {
-  flowing = @flowing_route(id)
-  if not @stopwatches[id].has_news(flowing) { return }
-  @stopwatches[id].observe(@now, flowing, @cause_of_pause(id))
-}
-
-// Only a join or a move takes a session off a working relay. The move may be another relay's, which
-// is handing on a session that it doesn't know has gone.
-fn World.cause_of_pause(self, id: SessionId) -> Cause {
-  left = @stopwatches[id].route
-  if @machines[left.relay].outage(@now) is some(cause) { return cause }
-  routes = [
-    @conversations[id].end(:client).route,
-    @conversations[id].end(:host).route,
-    @machines[left.relay].relay.route_of(id) else left,
-  ]
-  if routes.any(route => route != left and @joined.has((id, route))) { :silence } else { :drain }
-}
-
-// A session flows while both of its ends are sending on a route that a reachable relay is serving.
-fn World.flowing_route(self, id: SessionId) -> Route? {
-  client = @conversations[id].end(:client)
-  host = @conversations[id].end(:host)
-  if client.is_paused or host.is_paused or client.route != host.route { return none }
-  machine = @machines[client.route.relay]
-  if machine.is_reachable() and machine.relay.route_of(id) == client.route {
-    client.route
-  } else {
-    none
-  }
 }
 
 fn World.outcome(self, script: Script) -> Outcome {
