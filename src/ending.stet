@@ -1,77 +1,71 @@
-// Decides when a run is over, once the script's last event has been played.
+// Decides when a run is over. After the script's last event, a run has four stages:
+// 1. It plays the rest of any roll.
+// 2. It finishes the work, which is to deliver the streams and empty the draining relays.
+// 3. It lets the nodes settle, so that the report leaves out no pause that was on its way.
+// 4. If loss keeps them from settling, it waits only for the pauses that are under way.
+// Once the roll is over, a run that makes no progress for long enough is given up.
 part of simulation
 
-// After the last event, a run is given up if this many timeouts pass with no progress.
-const patience = 1000
+// A run is given up if this many timeouts pass with no progress.
+const patience_timeouts = 1000
 
 // With loss the nodes may never settle, so they're given this many timeouts once the work is done.
-const lossy_settling = 10
+const lossy_settling_timeouts = 10
 
-// Plays the rest of any roll. Then it runs on until the work is done and the nodes have settled, or
-// progress stops.
 fn World.finish(edit self) {
   // A session that's left with no working relay has a pause that hasn't ended, so the run fails.
   claim @hides_no_stranded_session()
 
-  @step()
-  while @roll is some(roll) and not roll.is_over() { @step() }
+  @step()  // This is the millisecond of the last event.
+  @finish_roll()
+  if not @finish_work() { return }
 
-  var least_left = @work_left(), progress_at = @now
+  give_up_at = @now + @patience()
+  @settle(give_up_at)
+  @wait_out_pauses(give_up_at)
+}
+
+// How long a run goes on with no progress. A client asks two relays in a timeout, and has to have
+// time to ask them all.
+fn World.patience(self) -> Duration { @timing.timeout * max(patience_timeouts, @machines.size) }
+
+// Stage 1. A roll has time limits of its own, so it always ends.
+fn World.finish_roll(edit self) {
+  while @roll is some(roll) and not roll.is_over() { @step() }
+}
+
+// Stage 2. Returns false if the run has been given up.
+fn World.finish_work(edit self) -> Bool {
+  var least_left = @work_left(), give_up_at = @now + @patience()
   while least_left > 0 {
-    if @has_lost_patience(progress_at) { return }
+    if @now >= give_up_at { return false }
     @step()
     left = @work_left()
     if left < least_left {
       least_left = left
-      progress_at = @now
+      give_up_at = @now + @patience()
     }
   }
 
-  while not @is_settled() and not @has_lost_patience(progress_at) {
-    if @network.is_lossy() and @now - progress_at >= @timing.timeout * lossy_settling {
-      return @wait_out_pauses(progress_at)
-    }
+  true
+}
 
-    @step()
+// The bytes and closing notices to deliver, and the sessions to move.
+fn World.work_left(self) -> Int {
+  @conversations.sum(conversation => conversation.outstanding())
+    + @machines.sum(machine => machine.sessions_to_move())
+}
+
+// Stage 3. Nothing counts as progress from here on, so `give_up_at` is never put off.
+fn World.settle(edit self, give_up_at: Duration) {
+  deadline = if @network.is_lossy() {
+    @now + @timing.timeout * lossy_settling_timeouts
+  } else {
+    give_up_at
   }
+
+  while not @is_settled() and @now < deadline { @step() }
 }
-
-// With loss there might always be one more pause. So this counts a new one only if no working relay
-// holds its session.
-fn World.wait_out_pauses(edit self, progress_at: Duration) {
-  claim if (old self).hides_no_stranded_session() { @hides_no_stranded_session() }
-
-  while @has_pause() and not @has_lost_patience(progress_at) {
-    @run_nodes()
-    for id in 0..@stopwatches.size {
-      if @stopwatches[id].is_paused() or @is_stranded(id) { @observe(id) }
-    }
-
-    @now += 1ms
-  }
-}
-
-spec fn World.hides_no_stranded_session(self) -> Bool {
-  every id, watch in @stopwatches { watch.is_paused() or @is_held(id) }
-}
-
-// Whether a working relay holds the session.
-spec fn World.is_held(self, id: SessionId) -> Bool {
-  any machine in @machines {
-    machine.is_reachable() and machine.relay.route_of(id) is not none
-  }
-}
-
-fn World.holder_count(self, id: SessionId) -> Size {
-  @machines.count(machine => machine.is_reachable() and machine.relay.route_of(id) is not none)
-}
-
-// The first test only saves asking every relay.
-fn World.is_stranded(self, id: SessionId) -> Bool {
-  @flowing_route(id) is none and @holder_count(id) == 0
-}
-
-fn World.has_pause(self) -> Bool { @stopwatches.any(watch => watch.is_paused()) }
 
 // Whether, once the work is done, only an event or a lost packet could pause or move a session.
 fn World.is_settled(self) -> Bool {
@@ -86,13 +80,10 @@ fn World.is_settled(self) -> Bool {
   @network.carries_only_traffic()
 }
 
-// The bytes and closing notices to deliver, and the sessions to move.
-fn World.work_left(self) -> Int {
-  @conversations.sum(conversation => conversation.outstanding())
-    + @machines.sum(machine => machine.sessions_to_move())
-}
+// Stage 4. It has nothing to do if the nodes have settled. With loss there might always be one more
+// pause, so it counts a new one only if the session is stranded, with no working relay.
+fn World.wait_out_pauses(edit self, give_up_at: Duration) {
+  claim if (old self).hides_no_stranded_session() { @hides_no_stranded_session() }
 
-// A client asks two relays in a timeout, and has to have time to ask them all.
-fn World.has_lost_patience(self, progress_at: Duration) -> Bool {
-  @now - progress_at >= @timing.timeout * max(patience, @machines.size)
+  while @has_pause() and @now < give_up_at { @step(new_pauses: :only_if_stranded) }
 }

@@ -118,12 +118,12 @@ fn World.count_spell(edit self, condition: Condition, change: Int) {
   }
 }
 
-fn World.step(edit self) {
+fn World.step(edit self, new_pauses: NewPauses = :always) {
   claim @hides_no_stranded_session()
 
   if edit @roll is some(roll) { roll.before_tick(@now, edit @machines) }
   @run_nodes()
-  for id in 0..@stopwatches.size { @observe(id) }
+  @observe_sessions(new_pauses)
   if edit @roll is some(roll) { roll.after_tick(@now, edit @machines) }
   @now += 1ms
 }
