@@ -1,6 +1,7 @@
 // Plays generated scripts, in which several sessions and relays act at once on a bad network. Every
 // fault is temporary, so every run has to succeed.
 import random
+import ./outcomes { resent_bytes }
 import ./parser
 import ./script { RollPlan }
 import ./stories { Millis, Percent, RelayCount, Scale, Story, hop_time }
@@ -42,7 +43,7 @@ test "all relays but one drain fully, and resend nothing unless packets are lost
     expect outcome.drains.size == relay_count - 1
     expect outcome.drains.all(drain => drain.end is some(:emptied(_)))
     if loss is none {
-      expect outcome.streams.sum(((_, tally)) => tally.resent) == 0
+      expect resent_bytes(outcome) == 0
       expect outcome.pauses.all(pause => pause.cause is :drain)
     }
   }
@@ -194,7 +195,7 @@ test "changing capacities cuts no session off, even amid drains on a bad network
 
   outcome = story.play(seed)
   if loss is none {
-    expect outcome.streams.sum(((_, tally)) => tally.resent) == 0
+    expect resent_bytes(outcome) == 0
     expect outcome.pauses.all(pause => drain_count > 0 and pause.cause is :drain)
   }
 }

@@ -1,15 +1,15 @@
 import random
+import ./outcomes { play, tally_of }
 import ./parser
 import ./receiver { Delivery }
-import ./simulation
 import ./stories { Percent, RelayCount, Story }
 
 // No script can make a working relay do this, so the test spoils a tally itself.
 test "a stream that's wrong is named and fails the run, even if nothing was sent on it" {
-  script = parser.parse("relays a\nsession s on a\nchannel s/c bulk window 4")
-  var outcome = simulation.run(script, 1)
-  outcome.streams[1].1.note_delivery(0s, Delivery { bytes: [], closes: true })
-  lines = format(script, outcome).lines().map(line => line.words().list().join(" "))
+  script = "relays a\nsession s on a\nchannel s/c bulk window 4"
+  var outcome = play(script)
+  tally_of(edit outcome, script, "s/c down").note_delivery(0s, Delivery { bytes: [], closes: true })
+  lines = format(parser.parse(script), outcome).lines().map(line => line.words().list().join(" "))
   expect lines.has(
     "s/c down 0 0 0 0 4 0ms WRONG: a closing notice came early, twice or without a close"
   )

@@ -1,11 +1,9 @@
 import ./machine { Drain }
-import ./parser
+import ./outcomes { play }
 import ./simulation { Outcome }
 
 // Left alone, a is off from 160 ms to 1,160 ms, and b from 1,220 ms to 2,220 ms.
 const two_turns = "relays a b\nsession s on a\nat 100ms roll a b off 1s within 61ms\n"
-
-fn play(script: Str) -> Outcome { simulation.run(parser.parse(script), 1) }
 
 fn Outcome.ends(self) -> List<TurnEnd> { @turns.map(turn => turn.end) }
 

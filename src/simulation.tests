@@ -1,5 +1,6 @@
 import random
 import ./ledger { Ledger }
+import ./outcomes { pause_list, play, resent_bytes, tally_of }
 import ./parser
 import ./pauses { Resumption }
 import ./protocol { Leg, Offer, RelayId, ToEnd }
@@ -20,39 +21,27 @@ const upload = """
 
   """
 
-fn play(script: Str, seed: Int = 1) -> Outcome { run(parser.parse(script), seed) }
-
-fn Outcome.resent(self) -> Int { @streams.sum(((_, tally)) => tally.resent) }
-
-// Each pause as its cause, the relays that it left and resumed on, and its length.
-fn Outcome.summary(self) -> List<Text> {
-  @pauses.map(pause => match pause.resumed {
-    some(end) => "{pause.cause.name} {pause.relay}>{end.relay} {end.at - pause.start}"
-    none => "{pause.cause.name} {pause.relay}>none"
-  })
-}
-
 test "with no faults, nothing pauses and nothing is resent" {
   outcome = play(upload + "network jitter 9ms repeat 20%")
-  expect outcome.is_success() and outcome.pauses == [] and outcome.resent() == 0
+  expect outcome.is_success() and outcome.pauses == [] and resent_bytes(outcome) == 0
   expect outcome.streams.map(((_, tally)) => tally.received) == [5, 0, 102_400, 0]
 }
 
 test "what a lossy network swallows is resent" {
   outcome = play(upload + "network loss 20% jitter 9ms", seed: each(1..5))
-  expect outcome.is_success() and outcome.resent() > 0
+  expect outcome.is_success() and resent_bytes(outcome) > 0
 }
 
 // The last heartbeat arrives at 59 ms. Then come 240 ms of silence, a join and a resume.
 test "after a crash, a session resumes on another relay" {
   outcome = play(upload + "at 50ms crash a")
-  expect outcome.is_success() and outcome.resent() > 0
-  expect outcome.summary() == ["crash 0>1 269ms"]
+  expect outcome.is_success() and resent_bytes(outcome) > 0
+  expect pause_list(outcome) == ["crash 0>1 269ms"]
 }
 
 test "a client passes over dead relays, and can return to one that has restarted" {
   outcome = play(upload + "at 0ms crash b\nat 0ms crash c\nat 50ms crash a for 0ms")
-  expect outcome.is_success() and outcome.summary() == ["crash 0>0 329ms"]
+  expect outcome.is_success() and pause_list(outcome) == ["crash 0>0 329ms"]
 }
 
 // With this seed, only the host hears c's `resume`. Then c is gone, and the client hears b's, which
@@ -75,16 +64,16 @@ test "a session finds a working relay after a long outage has left its ends on d
 
 test "a session sits out a short isolation, and leaves in a long one" {
   short = play(upload + "at 50ms isolate a for 100ms")
-  expect short.is_success() and short.summary() == ["isolation 0>0 100ms"]
+  expect short.is_success() and pause_list(short) == ["isolation 0>0 100ms"]
   long = play(upload + "at 50ms isolate a for 1s\nat 2s send s/shell down 9")
-  expect long.is_success() and long.summary() == ["isolation 0>1 269ms"]
+  expect long.is_success() and pause_list(long) == ["isolation 0>1 269ms"]
 }
 
 // The bulk is either new when the isolation ends, or was lost in it too.
 test "a keystroke that was typed in an isolation arrives before bulk" {
-  (direction, stream) = each(("up", 0), ("down", 1))
+  direction = each("up", "down")
   bulk_at = each(200, 100)
-  outcome = play("""
+  script = """
     relays a b
     session s on a
     channel s/k keys window 4K
@@ -94,16 +83,17 @@ test "a keystroke that was typed in an isolation arrives before bulk" {
     at 185ms close s/k {direction}
     at {bulk_at}ms send s/f {direction} 20K
     at {bulk_at}ms close s/f {direction}
-    """)
-  expect outcome.is_success() and outcome.summary() == ["isolation 0>0 100ms"]
-  expect outcome.streams[stream].1.notice_at is some(keystroke)
-    and outcome.streams[2 + stream].1.notice_at is some(bulk)
+    """
+  outcome = play(script)
+  expect outcome.is_success() and pause_list(outcome) == ["isolation 0>0 100ms"]
+  expect tally_of(outcome, script, "s/k {direction}").notice_at is some(keystroke)
+    and tally_of(outcome, script, "s/f {direction}").notice_at is some(bulk)
     and keystroke < bulk
 }
 
 // Relay a misses b's acceptance, and makes its offer again just after b has restarted.
 test "a keystroke that a crash swallowed arrives before bulk, when a repeated offer ends the pause" {
-  outcome = play("""
+  script = """
     relays a b
     session s on a
     channel s/k keys window 4K
@@ -115,15 +105,16 @@ test "a keystroke that a crash swallowed arrives before bulk, when a repeated of
     at 220ms close s/k up
     at 240ms send s/f up 2K
     at 240ms close s/f up
-    """)
-  expect outcome.is_success() and outcome.summary() == ["drain 0>1 30ms", "crash 1>1 25ms"]
-  expect outcome.streams[0].1.notice_at is some(keystroke)
-    and outcome.streams[2].1.notice_at is some(bulk)
+    """
+  outcome = play(script)
+  expect outcome.is_success() and pause_list(outcome) == ["drain 0>1 30ms", "crash 1>1 25ms"]
+  expect tally_of(outcome, script, "s/k up").notice_at is some(keystroke)
+    and tally_of(outcome, script, "s/f up").notice_at is some(bulk)
     and keystroke < bulk
 }
 
 test "keystrokes whose window is full hold no bulk back after an isolation" {
-  outcome = play("""
+  script = """
     relays a b
     session s on a
     channel s/k keys window 2
@@ -134,31 +125,34 @@ test "keystrokes whose window is full hold no bulk back after an isolation" {
     at 185ms send s/k up "x"
     at 200ms send s/f up 20K
     at 200ms close s/f up
-    """)
-  expect outcome.is_success() and outcome.streams[2].1.notice_at == 239ms
+    """
+  outcome = play(script)
+  expect outcome.is_success() and tally_of(outcome, script, "s/f up").notice_at == 239ms
 }
 
 test "lost packets aren't a pause, and nor is the wait for a resend" {
   lost = play("relays a b\nsession s on a\nnetwork loss 100%\nat 10s capacity b 1")
   expect lost.is_success() and lost.pauses == []
-  late = play("""
+  script = """
     relays a b
     session s on a
     channel s/k keys window 4K
     at 100ms close s/k up
     at 110ms isolate a for 1ms
-    """)
-  expect late.summary() == ["isolation 0>0 1ms"] and late.streams[0].1.notice_at == 190ms
+    """
+  late = play(script)
+  expect pause_list(late) == ["isolation 0>0 1ms"]
+    and tally_of(late, script, "s/k up").notice_at == 190ms
 }
 
 test "spells that overlap last until both have ended" {
   outcome = play(upload + "at 50ms isolate a for 60ms\nat 60ms isolate a for 10ms")
-  expect outcome.summary() == ["isolation 0>0 60ms"]
+  expect pause_list(outcome) == ["isolation 0>0 60ms"]
 }
 
 test "a run that can't finish is given up, and fails" {
   stranded = play(upload + "at 1s crash a\nat 1s crash b\nat 1s crash c")
-  expect not stranded.is_success() and stranded.summary() == ["crash 0>none"]
+  expect not stranded.is_success() and pause_list(stranded) == ["crash 0>none"]
   expect not play(upload + each("at 0s stall s/file up", "network loss 100%")).is_success()
 }
 
@@ -166,8 +160,8 @@ test "a run that can't finish is given up, and fails" {
 // come the offer and the resume.
 test "a drain on a calm network moves a busy session, and nothing is resent" {
   outcome = play(upload + "at 50ms drain a")
-  expect outcome.is_success() and outcome.resent() == 0
-  expect outcome.summary() == ["drain 0>1 49ms"]
+  expect outcome.is_success() and resent_bytes(outcome) == 0
+  expect pause_list(outcome) == ["drain 0>1 49ms"]
   expect outcome.drains == [Drain { relay: 0, start: 50ms, end: :emptied(129ms) }]
 }
 
@@ -184,24 +178,25 @@ test "quiet sessions move first, pause least and are spread over the peers" {
   )
   expect outcome.is_success()
   expect outcome.pauses.map(pause => pause.session) == [2, 1, 0]
-  expect outcome.summary() == ["drain 0>1 30ms", "drain 0>2 30ms", "drain 0>1 49ms"]
+  expect pause_list(outcome) == ["drain 0>1 30ms", "drain 0>2 30ms", "drain 0>1 49ms"]
 }
 
 test "a full window and a half-closed channel are kept through two moves" {
-  outcome = play(
-    upload + """
-      at 0ms stall s/file up for 2s
-      at 0ms close s/shell down
-      at 200ms drain a
-      at 600ms drain b
-      at 1s type s/shell up "exit" every 20ms
-      """
-  )
-  expect outcome.is_success() and outcome.resent() == 0
-  expect outcome.summary() == ["drain 0>1 30ms", "drain 1>2 30ms"]
-  expect outcome.streams.map(((_, tally)) => (tally.received, tally.notice_at))[..2]
-    == [(9, none), (0, 20ms)]
-  expect outcome.streams[2].1.peak_unread == 65_536
+  script = upload + """
+    at 0ms stall s/file up for 2s
+    at 0ms close s/shell down
+    at 200ms drain a
+    at 600ms drain b
+    at 1s type s/shell up "exit" every 20ms
+    """
+  outcome = play(script)
+  expect outcome.is_success() and resent_bytes(outcome) == 0
+  expect pause_list(outcome) == ["drain 0>1 30ms", "drain 1>2 30ms"]
+  still_open = tally_of(outcome, script, "s/shell up")
+  expect still_open.received == 9 and still_open.notice_at is none
+  closed = tally_of(outcome, script, "s/shell down")
+  expect closed.received == 0 and closed.notice_at == 20ms
+  expect tally_of(outcome, script, "s/file up").peak_unread == 65_536
 }
 
 test "a session survives a crash of either relay at any moment of its move" {
@@ -238,27 +233,26 @@ test "a relay still drains after a restart, until its drain ends" {
 }
 
 test "the largest window and rate that a script can name are usable" {
-  outcome = play(
-    upload + """
-      network rate 67108864G
-      channel s/vast bulk window 67108864G
-      at 0ms send s/vast up 5K
-      at 50ms drain a
-      at 200ms send s/vast up 5K
-      """
-  )
-  expect outcome.is_success() and outcome.streams[4].1.received == 10_240
+  script = upload + """
+    network rate 67108864G
+    channel s/vast bulk window 67108864G
+    at 0ms send s/vast up 5K
+    at 50ms drain a
+    at 200ms send s/vast up 5K
+    """
+  outcome = play(script)
+  expect outcome.is_success() and tally_of(outcome, script, "s/vast up").received == 10_240
 }
 
 // The isolation ends just too late to stop the client's join, and the drain has yet to pause it.
 test "a client that leaves a draining relay by itself isn't counted as moved" {
   outcome = play(upload + "at 50ms isolate a for 245ms\nat 296ms drain a")
-  expect outcome.summary() == ["isolation 0>0 245ms", "silence 0>1 0s"]
+  expect pause_list(outcome) == ["isolation 0>0 245ms", "silence 0>1 0s"]
 }
 
 test "a relay that misses its peer's acceptance leaves the session with that peer" {
   outcome = play("relays a b\nsession s on a\nat 0ms drain a\nat 55ms isolate a for 110ms")
-  expect outcome.is_success() and outcome.summary() == ["drain 0>1 30ms"]
+  expect outcome.is_success() and pause_list(outcome) == ["drain 0>1 30ms"]
 }
 
 // Relay a's offer never gets out, so the client finds b by itself.
@@ -266,33 +260,33 @@ test "a relay that was cut off in a move doesn't pull the session back, to go do
   outcome = play(
     "relays a b\nsession s on a\nat 0ms drain a\nat 35ms isolate a for 10s\nat 10070ms crash a"
   )
-  expect outcome.is_success() and outcome.summary() == ["drain 0>1 250ms"]
+  expect outcome.is_success() and pause_list(outcome) == ["drain 0>1 250ms"]
 }
 
 // Relay b answers the poll, and is gone before the offer comes.
 test "a session whose move fails carries on where it was" {
   outcome = play(upload + "at 0ms crash c\nat 0ms drain a for 1s\nat 25ms crash b")
-  expect outcome.is_success() and outcome.summary() == ["drain 0>0 159ms"]
+  expect outcome.is_success() and pause_list(outcome) == ["drain 0>0 159ms"]
 }
 
 // It loses a heartbeat by asking b first.
 test "a client that has lost its relay passes over a full one" {
   outcome = play(upload + "capacity b 1\nsession t on b\nat 50ms crash a")
-  expect outcome.is_success() and outcome.summary() == ["crash 0>2 299ms"]
+  expect outcome.is_success() and pause_list(outcome) == ["crash 0>2 299ms"]
 }
 
 test "of two clients that want the last place, one waits until there's room" {
   script = "relays a b\ncapacity b 1\nsession s on a\nsession t on a\nat 100ms crash a"
-  expect play(script).summary() == ["crash 0>1 240ms", "crash 0>none"]
-  expect play(script + " for 1s").summary() == ["crash 0>1 240ms", "crash 0>0 1.05s"]
+  expect pause_list(play(script)) == ["crash 0>1 240ms", "crash 0>none"]
+  expect pause_list(play(script + " for 1s")) == ["crash 0>1 240ms", "crash 0>0 1.05s"]
 }
 
 test "a drain fills a peer and then waits, while its other sessions keep running" {
   script = "relays a b c\ncapacity b 1\nsession s on a\nsession t on a\nat 100ms drain a\n"
   stuck = play(script + "at 0ms crash c")
-  expect not stuck.is_success() and stuck.summary() == ["drain 0>1 30ms"]
+  expect not stuck.is_success() and pause_list(stuck) == ["drain 0>1 30ms"]
   freed = play(script + "at 0ms crash c for 1s")
-  expect freed.is_success() and freed.summary() == ["drain 0>1 30ms", "drain 0>2 30ms"]
+  expect freed.is_success() and pause_list(freed) == ["drain 0>1 30ms", "drain 0>2 30ms"]
 }
 
 test "of two drains that want the last place, one is refused, and doesn't try again" {
@@ -304,14 +298,14 @@ test "of two drains that want the last place, one is refused, and doesn't try ag
     at 100ms drain a
     at 100ms drain b for 5s
     """)
-  expect outcome.is_success() and outcome.summary() == ["drain 0>2 30ms", "drain 1>1 40ms"]
+  expect outcome.is_success() and pause_list(outcome) == ["drain 0>2 30ms", "drain 1>1 40ms"]
 }
 
 // The offer reaches b at 150 ms.
 test "a capacity is changed before that millisecond's packets arrive" {
   script = "relays a b\nsession s on a\nsession t on b\nat 100ms drain a for 1s\n"
-  expect play(script + "at 150ms capacity b 1").summary() == ["drain 0>0 40ms"]
-  expect play(script + "at 151ms capacity b 1").summary() == ["drain 0>1 30ms"]
+  expect pause_list(play(script + "at 150ms capacity b 1")) == ["drain 0>0 40ms"]
+  expect pause_list(play(script + "at 151ms capacity b 1")) == ["drain 0>1 30ms"]
 }
 
 test "a new capacity outlasts a drain, an isolation or a crash" {

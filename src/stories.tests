@@ -1,5 +1,6 @@
 // Generates scripts of sessions, traffic and faults, for other tests to play.
 import random
+import ./outcomes
 import ./parser
 import ./protocol { RelayId }
 import ./script { RollPlan }
@@ -125,7 +126,7 @@ pub fn Story.add_close_spells(edit self, edit rng: random.Rng, longest_delay: In
 
 // Plays the story, and checks the outcome against its own sizes.
 pub fn Story.play(self, seed: Int) -> simulation.Outcome {
-  outcome = simulation.run(parser.parse(@script), seed)
+  outcome = outcomes.play(@script, seed)
   expect outcome.streams.filter_map(((_, tally)) => tally.fault) == []
   expect outcome.streams.map(((_, tally)) => tally.received) == @sizes
   expect outcome.streams.all(((_, tally)) => tally.peak_unread <= tally.window)
