@@ -21,6 +21,54 @@ const upload = """
 
   """
 
+// A run that a test plays by hand, so that it can look inside or step in at any millisecond.
+pub type Playback { pub readonly script: Script, world: World }
+
+pub fn Playback.new(text: Str, seed: Int) -> Playback {
+  script = parser.parse(text)
+  Playback { script, world: World(script, seed) }
+}
+
+pub fn Playback.now(self) -> Duration { @world.now }
+
+pub fn Playback.timeout(self) -> Duration { @world.timing.timeout }
+
+pub fn Playback.machine(self, id: RelayId) -> read Machine { @world.machines[id] }
+
+pub fn Playback.conversation(self, id: SessionId) -> read Conversation { @world.conversations[id] }
+
+pub fn Playback.flowing_route(self, id: SessionId) -> Route? { @world.flowing_route(id) }
+
+pub fn Playback.apply(edit self, action: Action) { @world.apply(action) }
+
+// What the script does in this millisecond.
+pub fn Playback.due_actions(self) -> List<Action> {
+  @script.events.filter(event => event.at == @world.now).map(event => event.action)
+}
+
+pub fn Playback.apply_due_actions(edit self) {
+  for action in @due_actions() { @apply(action) }
+}
+
+// Plays a millisecond, without applying any of the script's events.
+pub fn Playback.step(edit self) { @world.step() }
+
+// Does the same, but shows the test each packet as it arrives, and loses those that it turns down.
+pub fn Playback.step_screened(edit self, lets_through: fn(Playback, Packet) -> Bool) {
+  var out = List<Packet>()
+  while @world.network.arrival(@world.now) is some(packet) {
+    if lets_through(self, packet) { @world.deliver(packet, edit out) }
+  }
+
+  for packet in take out { @world.network.send(@world.now, packet) }
+  @step()
+}
+
+pub fn Playback.finish(edit self) -> Outcome {
+  @world.finish()
+  @world.outcome(@script)
+}
+
 test "with no faults, nothing pauses and nothing is resent" {
   outcome = play(upload + "network jitter 9ms repeat 20%")
   expect outcome.is_success() and outcome.pauses == [] and resent_bytes(outcome) == 0
@@ -339,10 +387,10 @@ test "a relay still resumes the sessions whose places were taken back" {
   expect outcome.is_success() and outcome.relays == [Occupancy { most: 2, at_end: 2, capacity: 2 }]
 }
 
-fn World.sessions_on(self, relay: RelayId) -> List<SessionId> {
+fn Playback.sessions_on(self, relay: RelayId) -> List<SessionId> {
   List
-    .filled_by(@conversations.size, id => SessionId(id))
-    .filter(id => @machines[relay].relay.route_of(id) is not none)
+    .filled_by(@script.sessions.size, id => SessionId(id))
+    .filter(id => @machine(relay).relay.route_of(id) is not none)
 }
 
 test "through any faults, a relay gains a session only within the script's latest capacity" (
@@ -360,26 +408,25 @@ test "through any faults, a relay gains a session only within the script's lates
   story.add_capacities(edit rng)
   story.add_capacity_changes(edit rng)
   story.add_spells(edit rng)
-  script = parser.parse(story.script)
-  var world = World(script, seed), latest = copy script.capacities
-  while world.now < 1200ms {
-    before = List.filled_by(relay_count, relay => world.sessions_on(relay))
-    for event in script.events {
-      if event.at != world.now { continue }
-      if event.action is :capacity(relay, capacity) { latest[relay] = capacity }
-      world.apply(event.action)
+  var playback = Playback(story.script, seed)
+  var latest = copy playback.script.capacities
+  while playback.now() < 1200ms {
+    before = List.filled_by(relay_count, relay => playback.sessions_on(relay))
+    for action in playback.due_actions() {
+      if action is :capacity(relay, capacity) { latest[relay] = capacity }
     }
 
-    world.step()
+    playback.apply_due_actions()
+    playback.step()
     for relay, capacity in latest {
-      held = world.sessions_on(relay)
+      held = playback.sessions_on(relay)
       expect held.size <= capacity or held.all(id => before[relay].has(id))
-      expect world.machines[relay].relay.capacity() == max(capacity, held.size)
+      expect playback.machine(relay).relay.capacity() == max(capacity, held.size)
     }
   }
 
   // Everything arrives once there's room again.
-  story.add("at 1200ms capacity r{rng.below(relay_count)} {script.sessions.size}")
+  story.add("at 1200ms capacity r{rng.below(relay_count)} {playback.script.sessions.size}")
   _ = story.play(seed)
 }
 
@@ -420,16 +467,9 @@ test "a join that comes after an offer of the same route isn't the cause of the 
 }
 
 // Runs for a while, and loses every packet that reaches one of the `deaf` ends.
-fn World.run_for(edit self, length: Duration, deaf: [Side]) {
+fn Playback.run_for(edit self, length: Duration, deaf: [Side]) {
   for _ in 0..length.ms() {
-    var out = List<Packet>()
-    while @network.arrival(@now) is some(packet) {
-      if packet is :to_end(leg, _) and deaf.has(leg.side) { continue }
-      @deliver(packet, edit out)
-    }
-
-    for packet in take out { @network.send(@now, packet) }
-    @step()
+    @step_screened((_, packet) => not (packet is :to_end(leg, _) and deaf.has(leg.side)))
   }
 }
 
@@ -443,8 +483,8 @@ test "however long any nodes were cut off, a session flows within ten timeouts o
   set_time_limit(120s)
   var rng = random.new(seed), story = Story(relay_count)
   story.add("network delay {delay}ms\nsession s on r0")
-  var world = World(parser.parse(story.script), seed)
-  timeout = world.timing.timeout
+  var playback = Playback(story.script, seed)
+  timeout = playback.timeout()
   for _ in 0..20 {
     var outages = List<Condition>()
     for relay in 0..relay_count {
@@ -454,12 +494,12 @@ test "however long any nodes were cut off, a session flows within ten timeouts o
     }
 
     length = 1ms * rng.below(timeout.ms() * if rng.chance(0.2) { 50 } else { 2 })
-    for outage in outages { world.apply(:begin(outage)) }
-    world.run_for(length, deaf: Side.all.filter(_ => rng.chance(0.5)))
-    for outage in outages { world.apply(:end(outage)) }
+    for outage in outages { playback.apply(:begin(outage)) }
+    playback.run_for(length, deaf: Side.all.filter(_ => rng.chance(0.5)))
+    for outage in outages { playback.apply(:end(outage)) }
 
     // Any one relay is enough.
-    var mended = copy world
+    var mended = copy playback
     survivor = rng.below(relay_count)
     for relay in 0..relay_count {
       if relay != survivor { mended.apply(:begin(:crashed(relay))) }
@@ -471,30 +511,24 @@ test "however long any nodes were cut off, a session flows within ten timeouts o
 }
 
 // A slow model of a roll: an engineer who watches the relays, and drains and crashes them by hand.
-// The script's events up to `world.now` have always been applied.
-type Engineer { script: Script, world: World }
-
-fn Engineer.apply_events(edit self) {
-  for event in @script.events {
-    if event.at == @world.now { @world.apply(event.action) }
-  }
-}
+// The script's events up to now have always been applied.
+type Engineer { playback: Playback }
 
 fn Engineer.wait_until(edit self, time: Duration) {
-  while @world.now < time {
-    @world.step()
-    @apply_events()
+  while @playback.now() < time {
+    @playback.step()
+    @playback.apply_due_actions()
   }
 }
 
 // Returns the millisecond in which the relay held no sessions, and crashes it before the next.
 fn Engineer.crash_once_empty(edit self, relay: RelayId, deadline: Duration) -> Duration? {
-  while @world.now < deadline {
-    now = @world.now
-    @world.step()
-    is_empty = @world.machines[relay].relay.session_count() == 0
-    if is_empty { @world.apply(:begin(:crashed(relay))) }
-    @apply_events()
+  while @playback.now() < deadline {
+    now = @playback.now()
+    @playback.step()
+    is_empty = @playback.machine(relay).relay.session_count() == 0
+    if is_empty { @playback.apply(:begin(:crashed(relay))) }
+    @playback.apply_due_actions()
     if is_empty { return now }
   }
 
@@ -503,24 +537,24 @@ fn Engineer.crash_once_empty(edit self, relay: RelayId, deadline: Duration) -> D
 
 fn Engineer.service(edit self, relay: RelayId, plan: RollPlan) -> TurnEnd {
   var end = TurnEnd.timed_out
-  @world.apply(:begin(:draining(relay)))
-  if @crash_once_empty(relay, @world.now + plan.time_limit) is some(off_at) {
+  @playback.apply(:begin(:draining(relay)))
+  if @crash_once_empty(relay, @playback.now() + plan.time_limit) is some(off_at) {
     @wait_until(off_at + plan.time_off)
-    @world.apply(:end(:crashed(relay)))
-    end = if @world.machines[relay].is_reachable() {
-      :done(off_at, @world.now)
+    @playback.apply(:end(:crashed(relay)))
+    end = if @playback.machine(relay).is_reachable() {
+      :done(off_at, @playback.now())
     } else {
       :not_back(off_at)
     }
   }
 
-  @world.apply(:end(:draining(relay)))
+  @playback.apply(:end(:draining(relay)))
   end
 }
 
-fn roll_by_hand(script: Script, seed: Int, start: Duration, plan: RollPlan) -> Outcome {
-  var engineer = Engineer { script, world: World(script, seed) }, turns = List<Turn>()
-  engineer.apply_events()
+fn roll_by_hand(script: Str, seed: Int, start: Duration, plan: RollPlan) -> Outcome {
+  var engineer = Engineer { playback: Playback(script, seed) }, turns = List<Turn>()
+  engineer.playback.apply_due_actions()
   engineer.wait_until(start)
   for relay in plan.relays {
     is_stopped = turns.any(turn => turn.end is not :done(_, _))
@@ -530,9 +564,8 @@ fn roll_by_hand(script: Script, seed: Int, start: Duration, plan: RollPlan) -> O
     })
   }
 
-  engineer.wait_until(script.events.last()?.at else 0ms)
-  engineer.world.finish()
-  Outcome { ..engineer.world.outcome(script), turns }
+  engineer.wait_until(engineer.playback.script.events.last()?.at else 0ms)
+  Outcome { ..engineer.playback.finish(), turns }
 }
 
 test "a roll gives the same report as draining and crashing each relay by hand" (
@@ -555,7 +588,7 @@ test "a roll gives the same report as draining and crashing each relay by hand" 
     time_limit: 1ms * rng.between(1, 800),
   }
 
-  by_hand = roll_by_hand(parser.parse(story.script), seed, start, plan)
+  by_hand = roll_by_hand(story.script, seed, start, plan)
   story.add_roll(start, plan)
   script = parser.parse(story.script)
   outcome = run(script, seed)
@@ -644,45 +677,48 @@ test "two sessions that are left with one place fail the run, wherever a search 
   expect outcome.pauses.count(pause => pause.resumed is none) == 1
 }
 
-// How much of each of session 0's streams the script has sent within the sender's allowance.
-fn World.sendable(self, channel_count: Size) -> Map<StreamId, Int> {
+const only_session: SessionId = 0
+
+// For each stream of keystrokes, how much the script has sent within the sender's allowance.
+fn Playback.sendable_keys(self) -> Map<StreamId, Int> {
+  conversation = @conversation(only_session)
   var sizes = Map<StreamId, Int>()
-  for channel in 0..channel_count {
+  for channel, plan in @script.sessions[only_session].channels {
+    if plan.terms.kind is :bulk { continue }
     for sender in Side.all {
-      id = StreamId { session: 0, channel, sender }
-      limit = @conversations[0].end(sender).sender(channel).limit
-      sizes[id] = min(@conversations[0].tally(id).sent, limit)
+      id = StreamId { session: only_session, channel, sender }
+      sizes[id] = min(conversation.tally(id).sent, conversation.end(sender).sender(channel).limit)
     }
   }
 
   sizes
 }
 
-// Channels 0 and 1 are keys, and 2 is bulk. With no jitter, a chunk takes exactly two hops.
-fn expect_keys_arrive_first(text: Str, seed: Int, end: Duration) {
-  script = parser.parse(text)
-  hop = max(script.weather.delay, 1ms)
-  var world = World(script, seed), history = List<Map<StreamId, Int>>()
-  while world.now < end {
-    for event in script.events {
-      if event.at == world.now { world.apply(event.action) }
-    }
+// The end that the packet brings bulk to, if any.
+fn bulk_receiver(script: Script, packet: Packet) -> Side? {
+  :to_end(leg, :traffic(:chunk(chunk))) = packet else return none
+  stream = StreamId { session: leg.session, channel: chunk.channel, sender: leg.side.other() }
+  if script.channel(stream).terms.kind is :bulk { leg.side } else { none }
+}
 
-    var out = List<Packet>()
-    while world.network.arrival(world.now) is some(packet) {
-      if packet is :to_end(leg, :traffic(:chunk(chunk))) and chunk.channel == 2 {
-        for id, typed in history[(world.now - hop * 2).ms()] {
-          if id.channel == 2 or id.sender == leg.side { continue }
-          expect world.conversations[0].end(leg.side).receiver(id.channel).received >= typed
-        }
+// The script has to have one session, and no jitter, so that a chunk takes exactly two hops.
+fn expect_keys_arrive_first(script: Str, seed: Int, end: Duration) {
+  var playback = Playback(script, seed), sendable_at_ms = List<Map<StreamId, Int>>()
+  hop = max(playback.script.weather.delay, 1ms)
+  while playback.now() < end {
+    playback.apply_due_actions()
+    playback.step_screened((state, packet) => {
+      side = bulk_receiver(state.script, packet) else return true
+      left_at = state.now() - hop * 2
+      for keys, typed in sendable_at_ms[left_at.ms()] {
+        if keys.sender == side { continue }
+        expect state.conversation(only_session).end(side).receiver(keys.channel).received >= typed
       }
 
-      world.deliver(packet, edit out)
-    }
+      true
+    })
 
-    for packet in take out { world.network.send(world.now, packet) }
-    world.step()
-    history.push(world.sendable(3))
+    sendable_at_ms.push(playback.sendable_keys())
   }
 }
 
