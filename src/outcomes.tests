@@ -3,6 +3,18 @@ import ./parser
 import ./simulation { Outcome }
 import ./tally { Tally }
 
+// One session on relay a, which sends a file for about 100 ms.
+pub const upload = """
+  relays a b c
+  session s on a
+  channel s/shell keys window 1K
+  channel s/file bulk window 64K
+  at 0ms send s/file up 100K
+  at 0ms close s/file up
+  at 0ms type s/shell up "ls -l" every 20ms
+
+  """
+
 pub fn play(script: Str, seed: Int = 1) -> Outcome { simulation.run(parser.parse(script), seed) }
 
 pub fn resent_bytes(outcome: Outcome) -> Int { outcome.streams.sum(((_, tally)) => tally.resent) }

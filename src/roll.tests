@@ -1,6 +1,10 @@
+import random
 import ./machine { Drain }
 import ./outcomes { play }
-import ./simulation { Outcome }
+import ./parser
+import ./report
+import ./simulation { Outcome, Playback }
+import ./stories { Millis, Percent, RelayCount, Story }
 
 // Left alone, a is off from 160 ms to 1,160 ms, and b from 1,220 ms to 2,220 ms.
 const two_turns = "relays a b\nsession s on a\nat 100ms roll a b off 1s within 61ms\n"
@@ -55,4 +59,91 @@ test "a run isn't given up during a roll, and then has its whole patience" {
 test "a client that has nowhere else to go finds a relay once it's back" {
   outcome = play("relays a\nsession s on a\nat 0ms crash a for 0ms\nat 0ms roll a off 2m within 1s")
   expect outcome.is_success() and outcome.pauses[0].length() == 120_020ms
+}
+
+// A slow model of a roll: an engineer who watches the relays, and drains and crashes them by hand.
+// The script's events up to now have always been applied.
+type Engineer { playback: Playback }
+
+fn Engineer.wait_until(edit self, time: Duration) {
+  while @playback.now() < time {
+    @playback.step()
+    @playback.apply_due_actions()
+  }
+}
+
+// Returns the millisecond in which the relay held no sessions, and crashes it before the next.
+fn Engineer.crash_once_empty(edit self, relay: RelayId, deadline: Duration) -> Duration? {
+  while @playback.now() < deadline {
+    now = @playback.now()
+    @playback.step()
+    is_empty = @playback.machine(relay).relay.session_count() == 0
+    if is_empty { @playback.apply(:begin(:crashed(relay))) }
+    @playback.apply_due_actions()
+    if is_empty { return now }
+  }
+
+  none
+}
+
+fn Engineer.service(edit self, relay: RelayId, plan: RollPlan) -> TurnEnd {
+  var end = TurnEnd.timed_out
+  @playback.apply(:begin(:draining(relay)))
+  if @crash_once_empty(relay, @playback.now() + plan.time_limit) is some(off_at) {
+    @wait_until(off_at + plan.time_off)
+    @playback.apply(:end(:crashed(relay)))
+    end = if @playback.machine(relay).is_reachable() {
+      :done(off_at, @playback.now())
+    } else {
+      :not_back(off_at)
+    }
+  }
+
+  @playback.apply(:end(:draining(relay)))
+  end
+}
+
+fn roll_by_hand(script: Str, seed: Int, start: Duration, plan: RollPlan) -> Outcome {
+  var engineer = Engineer { playback: Playback(script, seed) }, turns = List<Turn>()
+  engineer.playback.apply_due_actions()
+  engineer.wait_until(start)
+  for relay in plan.relays {
+    is_stopped = turns.any(turn => turn.end is not :done(_, _))
+    turns.push(Turn {
+      relay,
+      end: if is_stopped { :skipped } else { engineer.service(relay, plan) },
+    })
+  }
+
+  engineer.wait_until(engineer.playback.script.events.last()?.at else 0ms)
+  Outcome { ..engineer.playback.finish(), turns }
+}
+
+test "a roll gives the same report as draining and crashing each relay by hand" (
+  seed: Int,
+  relay_count: RelayCount,
+  loss: Percent?,
+  delay: Millis,
+  jitter: Millis,
+) {
+  set_time_limit(120s)
+  var rng = random.new(seed), story = Story(relay_count)
+  story.add("network loss {loss else 0}% repeat 10% delay {delay}ms jitter {jitter}ms")
+  story.add_sessions(edit rng, :small)
+  story.add_capacities(edit rng)
+  story.add_spells(edit rng)
+  start = 1ms * rng.below(400)
+  plan = RollPlan {
+    relays: story.roll_order(edit rng),
+    time_off: 1ms * rng.between(1, 200),
+    time_limit: 1ms * rng.between(1, 800),
+  }
+
+  by_hand = roll_by_hand(story.script, seed, start, plan)
+  story.add_roll(start, plan)
+  script = parser.parse(story.script)
+  outcome = simulation.run(script, seed)
+  expect report.format(script, outcome) == report.format(script, by_hand)
+  expect outcome.streams.all(((_, tally)) => tally.is_intact())
+  expect outcome.pauses.all(pause => pause.resumed is not none)
 }
