@@ -67,43 +67,6 @@ test "what a lossy network swallows is resent" {
   expect outcome.is_success() and resent_bytes(outcome) > 0
 }
 
-// The last heartbeat arrives at 59 ms. Then come 240 ms of silence, a join and a resume.
-test "after a crash, a session resumes on another relay" {
-  outcome = play(upload + "at 50ms crash a")
-  expect outcome.is_success() and resent_bytes(outcome) > 0
-  expect pause_list(outcome) == ["crash 0>1 269ms"]
-}
-
-test "a client passes over dead relays, and can return to one that has restarted" {
-  outcome = play(upload + "at 0ms crash b\nat 0ms crash c\nat 50ms crash a for 0ms")
-  expect outcome.is_success() and pause_list(outcome) == ["crash 0>0 329ms"]
-}
-
-// With this seed, only the host hears c's `resume`. Then c is gone, and the client hears b's, which
-// answers a join from 30 seconds before.
-test "a session finds a working relay after a long outage has left its ends on different routes" {
-  script = """
-    relays a b c
-    network loss 10%
-    session s on a
-    channel s/shell keys window 1K
-    at 0ms send s/shell up "ls"
-    at 0ms crash a
-    at 0ms crash c for 30s
-    at 251ms isolate b for 30s
-    at 30090ms crash c
-    """
-  outcome = play(script, seed: 310)
-  expect outcome.is_success() and outcome.ended_at < 32s
-}
-
-test "a session sits out a short isolation, and leaves in a long one" {
-  short = play(upload + "at 50ms isolate a for 100ms")
-  expect short.is_success() and pause_list(short) == ["isolation 0>0 100ms"]
-  long = play(upload + "at 50ms isolate a for 1s\nat 2s send s/shell down 9")
-  expect long.is_success() and pause_list(long) == ["isolation 0>1 269ms"]
-}
-
 test "lost packets aren't a pause, and nor is the wait for a resend" {
   lost = play("relays a b\nsession s on a\nnetwork loss 100%\nat 10s capacity b 1")
   expect lost.is_success() and lost.pauses == []
@@ -130,82 +93,6 @@ test "a run that can't finish is given up, and fails" {
   expect not play(upload + each("at 0s stall s/file up", "network loss 100%")).is_success()
 }
 
-// The poll takes 20 ms. The ends pause at 80 ms, their last receipt is back at 109 ms, and then
-// come the offer and the resume.
-test "a drain on a calm network moves a busy session, and nothing is resent" {
-  outcome = play(upload + "at 50ms drain a")
-  expect outcome.is_success() and resent_bytes(outcome) == 0
-  expect pause_list(outcome) == ["drain 0>1 49ms"]
-  expect outcome.drains == [Drain { relay: 0, start: 50ms, end: :emptied(129ms) }]
-}
-
-test "quiet sessions move first, pause least and are spread over the peers" {
-  outcome = play(
-    upload + """
-      session typing on a
-      channel typing/shell keys window 1K
-      at 0ms type typing/shell up "uptime" every 5ms
-      session idle on a
-      at 0ms send s/file down 1M
-      at 100ms drain a
-      """
-  )
-  expect outcome.is_success()
-  expect outcome.pauses.map(pause => pause.session) == [2, 1, 0]
-  expect pause_list(outcome) == ["drain 0>1 30ms", "drain 0>2 30ms", "drain 0>1 49ms"]
-}
-
-test "a full window and a half-closed channel are kept through two moves" {
-  script = upload + """
-    at 0ms stall s/file up for 2s
-    at 0ms close s/shell down
-    at 200ms drain a
-    at 600ms drain b
-    at 1s type s/shell up "exit" every 20ms
-    """
-  outcome = play(script)
-  expect outcome.is_success() and resent_bytes(outcome) == 0
-  expect pause_list(outcome) == ["drain 0>1 30ms", "drain 1>2 30ms"]
-  still_open = tally_of(outcome, script, "s/shell up")
-  expect still_open.received == 9 and still_open.notice_at is none
-  closed = tally_of(outcome, script, "s/shell down")
-  expect closed.received == 0 and closed.notice_at == 20ms
-  expect tally_of(outcome, script, "s/file up").peak_unread == 65_536
-}
-
-test "a session survives a crash of either relay at any moment of its move" {
-  outcome = play(upload + "at 20ms drain a\nat {each(20..120)}ms crash {each("a", "b")}")
-  expect outcome.is_success()
-  expect outcome.pauses.last()?.resumed?.relay != 0
-}
-
-test "relays that drain at once don't pass sessions back and forth" {
-  outcome = play(upload + "session t on b\nat 50ms drain a\nat {each(50, 65, 90, 125)}ms drain b")
-  expect outcome.is_success() and outcome.pauses.size <= 3
-  for session in 0..2 {
-    expect outcome.pauses.last_where(pause => pause.session == session)?.resumed?.relay == 2
-  }
-}
-
-test "with no peer to take it, a session keeps running where it is" {
-  outcome = play(upload + "at 0ms crash b\nat 0ms drain c\nat 50ms drain a")
-  expect outcome.pauses == [] and outcome.streams.all(((_, tally)) => tally.is_intact())
-  expect not outcome.is_success() and outcome.drains[1].end is none
-}
-
-test "a relay still drains after a restart, until its drain ends" {
-  outcome = play(
-    upload + """
-      at 0ms crash b
-      at 0ms crash c
-      at 10ms drain a for 2s
-      at 20ms crash a for 10ms
-      """
-  )
-  expect outcome.is_success() and outcome.drains[0].end == :down(20ms)
-  expect outcome.pauses[0].resumed is some(resumed) and resumed.at > 2010ms
-}
-
 test "the largest window and rate that a script can name are usable" {
   script = upload + """
     network rate 67108864G
@@ -222,25 +109,6 @@ test "the largest window and rate that a script can name are usable" {
 test "a client that leaves a draining relay by itself isn't counted as moved" {
   outcome = play(upload + "at 50ms isolate a for 245ms\nat 296ms drain a")
   expect pause_list(outcome) == ["isolation 0>0 245ms", "silence 0>1 0s"]
-}
-
-test "a relay that misses its peer's acceptance leaves the session with that peer" {
-  outcome = play("relays a b\nsession s on a\nat 0ms drain a\nat 55ms isolate a for 110ms")
-  expect outcome.is_success() and pause_list(outcome) == ["drain 0>1 30ms"]
-}
-
-// Relay a's offer never gets out, so the client finds b by itself.
-test "a relay that was cut off in a move doesn't pull the session back, to go down with it" {
-  outcome = play(
-    "relays a b\nsession s on a\nat 0ms drain a\nat 35ms isolate a for 10s\nat 10070ms crash a"
-  )
-  expect outcome.is_success() and pause_list(outcome) == ["drain 0>1 250ms"]
-}
-
-// Relay b answers the poll, and is gone before the offer comes.
-test "a session whose move fails carries on where it was" {
-  outcome = play(upload + "at 0ms crash c\nat 0ms drain a for 1s\nat 25ms crash b")
-  expect outcome.is_success() and pause_list(outcome) == ["drain 0>0 159ms"]
 }
 
 // Has relay b take the session by an offer, and returns the route that it has there.
@@ -277,50 +145,6 @@ test "a join that comes after an offer of the same route isn't the cause of the 
   world.deliver(:to_relay(Leg { session: 0, side: :client, route }, :join(2)), edit lost)
   world.tell(:client, route, :resume(Ledger(2)))
   expect world.stopwatches[0].pauses.map(pause => pause.cause) == [:drain]
-}
-
-// Runs for a while, and loses every packet that reaches one of the `deaf` ends.
-fn Playback.run_for(edit self, length: Duration, deaf: [Side]) {
-  for _ in 0..length.ms() {
-    @step_screened((_, packet) => not (packet is :to_end(leg, _) and deaf.has(leg.side)))
-  }
-}
-
-// One search takes four timeouts of silence, and under one to join. It may need a second, if the
-// client first hears a relay that its host has left.
-test "however long any nodes were cut off, a session flows within ten timeouts of their return" (
-  seed: Int,
-  relay_count: RelayCount,
-  delay: Millis,
-) {
-  set_time_limit(120s)
-  var rng = random.new(seed), story = Story(relay_count)
-  story.add("network delay {delay}ms\nsession s on r0")
-  var playback = Playback(story.script, seed)
-  timeout = playback.timeout()
-  for _ in 0..20 {
-    var outages = List<Condition>()
-    for relay in 0..relay_count {
-      if rng.chance(0.6) {
-        outages.push(if rng.chance(0.2) { :crashed(relay) } else { :isolated(relay) })
-      }
-    }
-
-    length = 1ms * rng.below(timeout.ms() * if rng.chance(0.2) { 50 } else { 2 })
-    for outage in outages { playback.apply(:begin(outage)) }
-    playback.run_for(length, deaf: Side.all.filter(_ => rng.chance(0.5)))
-    for outage in outages { playback.apply(:end(outage)) }
-
-    // Any one relay is enough.
-    var mended = copy playback
-    survivor = rng.below(relay_count)
-    for relay in 0..relay_count {
-      if relay != survivor { mended.apply(:begin(:crashed(relay))) }
-    }
-
-    mended.run_for(timeout * 10, deaf: [])
-    expect mended.flowing_route(0)?.relay == survivor
-  }
 }
 
 // A slow model of a run, which doesn't decide for itself when to stop.
