@@ -1,8 +1,8 @@
 #!/bin/sh
-# Drains a relay under a transfer of 256 MiB, and then one that has 400 sessions on a lossy network.
-# Then it rolls through a full fleet, and through one that has to be lent room.
+# Plays scripts that are too large for the other tests. The comment above each says what it's for.
 set -eu
 
+# A relay drains under a transfer of 256 MiB, and nothing is resent.
 "$PROGRAM" > out <<'END'
 relays a b
 network rate 64K
@@ -14,6 +14,7 @@ at 1s drain a
 END
 grep -Eq '^s/file up +268,435,456 +268,435,456 +0 .* same$' out
 
+# A relay drains 400 sessions on a lossy network, while one of its peers crashes.
 {
   echo 'relays a b c d'
   echo 'network loss 2% jitter 3ms'
@@ -30,7 +31,7 @@ grep -Eq '^s/file up +268,435,456 +268,435,456 +0 .* same$' out
 grep -q '^a began to drain at 100ms, and was empty' out
 test "$(grep -c ' same$' out)" = 800
 
-# The fleet has just enough room for its 200 sessions while any one relay is out.
+# A roll goes through a fleet that has just enough room for its 200 sessions while one relay is out.
 {
   echo 'relays a b c'
   echo 'network delay 30ms'
@@ -48,7 +49,8 @@ test "$(grep -Ec '^[abc] +100 +100 .* done$' out)" = 3
 # An idle session pauses for three hops. The longest pause waits for a keystroke too.
 grep -q '^Pauses: 300, longest 130ms.$' out
 
-# This fleet has no room at all, until some is lent. It's taken back while a still uses it.
+# A roll goes through a fleet that has no room until some is lent. That's taken back while relay a
+# still uses it.
 {
   echo 'relays a b'
   for relay in a b; do
