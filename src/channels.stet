@@ -19,11 +19,7 @@ pub data Channel {
   waiting_since: Duration = 0s,  // When the sender last had no receipt to wait for, or got one.
 }
 
-pub type Channels {
-  pub all: List<Channel>,
-  turns: Int = 0,
-  heard_at: Duration = 0s,  // When receipts last came.
-}
+pub type Channels { pub all: List<Channel>, turns: Int = 0, receipts_came_at: Duration = 0s }
 
 pub fn Channels.new(terms: [Terms]) -> Channels {
   Channels {
@@ -141,7 +137,7 @@ pub fn Channels.acknowledge(edit self, now: Duration, receipts: [Receipt]) {
       and after.sender.next == max(before.sender.next, receipts[i].received)
   }
 
-  @heard_at = now
+  @receipts_came_at = now
   for index, receipt in receipts {
     edit channel = @all[index]
     if receipt.received > channel.sender.acknowledged { channel.waiting_since = now }
@@ -150,7 +146,7 @@ pub fn Channels.acknowledge(edit self, now: Duration, receipts: [Receipt]) {
 }
 
 // Rewinds each channel that has waited `timeout`, and then had a receipt that showed no progress.
-// Silence alone isn't enough, since the route may be dead. Call it before each round of sends.
+// Waiting alone isn't enough, since the route may be dead. Call it before each round of sends.
 pub fn Channels.rewind_overdue(edit self, now: Duration, timeout: Duration) {
   claim @all.size == old @all.size
   claim every i, after in @all {
@@ -158,7 +154,7 @@ pub fn Channels.rewind_overdue(edit self, now: Duration, timeout: Duration) {
   }
 
   for edit channel in @all {
-    if @heard_at - channel.waiting_since >= timeout { channel.sender.rewind() }
+    if @receipts_came_at - channel.waiting_since >= timeout { channel.sender.rewind() }
     if not channel.sender.awaits_receipt() { channel.waiting_since = now }
   }
 }

@@ -43,7 +43,7 @@ test "a channel resends once a timeout has passed with no progress" {
   expect channels.flush() == "BB"
 }
 
-test "nothing is resent into silence" {
+test "nothing is resent while no receipts come" {
   var channels = channels_with([(:bulk, "AA")])
   expect channels.flush() == "AA"
   channels.rewind_overdue(1h, 60ms)

@@ -6,7 +6,7 @@
 part of relay
 
 // A relay that has answered a poll.
-data Peer { load: Int, heard_at: Duration }
+data Peer { load: Int, answered_at: Duration }
 
 data Move {
   session: SessionId,
@@ -39,7 +39,7 @@ fn Move.has_settled(self, ledger: Ledger) -> Bool {
 // Whether the peer has answered a poll lately, and isn't known to be full.
 spec fn Relay.can_move_to(self, now: Duration, id: RelayId) -> Bool {
   @peers.get(id) is some(peer)
-    and now - peer.heard_at < @timing.peer_timeout()
+    and now - peer.answered_at < @timing.peer_timeout()
     and if @rooms.get(id) is some(room) { room.places > 0 }
 }
 
@@ -156,7 +156,7 @@ fn Relay.plan_move(self, now: Duration) -> Move? {
 
 fn Relay.least_loaded_peer(self, now: Duration) -> RelayId? {
   live = @peers.entry_list().filter(peer => {
-    now - peer.value.heard_at < @timing.peer_timeout() and not @knows_is_full(peer.key)
+    now - peer.value.answered_at < @timing.peer_timeout() and not @knows_is_full(peer.key)
   })
 
   live.min_by(peer => (peer.value.load, peer.key))?.key
@@ -319,7 +319,7 @@ pub fn Relay.receive_from_peer(
     :poll => if not @is_draining {
       out.push(:to_peer(@id, from, :load(@sessions.size, @room(now))))
     }
-    :load(load, _) => @peers[from] = Peer { load, heard_at: now }
+    :load(load, _) => @peers[from] = Peer { load, answered_at: now }
     :offer(offer) => out.push(:to_peer(@id, from, @consider(now, offer)))
     :accepted(id, route, _) => if @route_of(id) is some(held) and held < route {
       _ = @sessions.swap_remove(id)

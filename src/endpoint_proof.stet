@@ -9,7 +9,7 @@ pub type Wiretap {
   end: Endpoint,
   wire: List<Packet> = [],
   heard_at: Duration = 0s,  // When traffic last came by its route, or it resumed on a new one.
-  in_touch_from: Size = 0,  // Where the wire had got to when a timeout of silence last ended.
+  in_touch_from: Size = 0,  // Where the wire had got to when the last lull ended.
 }
   // What a running end takes as sent has really gone out on its present route.
   claim if not @end.is_paused {
@@ -20,10 +20,10 @@ pub type Wiretap {
     }
   }
 
-  // It's in a lull once it has heard nothing for a tick short of a timeout, and no sooner.
+  // The endpoint begins a lull a tick early, and no sooner.
   claim @end.lull_at == @heard_at + (@end.config.timing.timeout - 1ms)
 
-  // Its keystrokes have gone out since the last silence ended, too.
+  // Its keystrokes have gone out since the last lull ended, too.
   claim @in_touch_from <= @wire.size
   claim if not @end.is_paused {
     every index, channel in @end.channels.all {
@@ -52,9 +52,8 @@ pub fn Wiretap.new(config: Config, leg: Leg, terms: [Terms]) -> Wiretap {
   Wiretap { end: Endpoint(config, leg, terms) }
 }
 
-fn Wiretap.has_timed_out(self, now: Duration) -> Bool {
-  now >= @heard_at + @end.config.timing.timeout
-}
+// A lull as README.md defines it. It checks the endpoint's own timer, so it mustn't use that.
+fn Wiretap.is_in_lull(self, now: Duration) -> Bool { now >= @heard_at + @end.config.timing.timeout }
 
 pub fn Wiretap.write(edit self, channel: Size, bytes: [u8]) { @end.write(channel, bytes) }
 
@@ -63,7 +62,7 @@ pub fn Wiretap.close(edit self, channel: Size) { @end.close(channel) }
 pub fn Wiretap.read(edit self, now: Duration, channel: Size) { _ = @end.read(now, channel) }
 
 pub fn Wiretap.receive(edit self, now: Duration, route: Route, message: ToEnd) {
-  was_silent = @has_timed_out(now)
+  was_in_lull = @is_in_lull(now)
   is_heard = match message {
     :traffic(_) => route == @end.route
     :resume(_) => route > @end.route
@@ -72,7 +71,7 @@ pub fn Wiretap.receive(edit self, now: Duration, route: Route, message: ToEnd) {
 
   @end.receive(now, route, message, edit @wire)
   if is_heard {
-    if was_silent { @in_touch_from = @wire.size }
+    if was_in_lull { @in_touch_from = @wire.size }
     @heard_at = now
   }
 }
@@ -80,7 +79,7 @@ pub fn Wiretap.receive(edit self, now: Duration, route: Route, message: ToEnd) {
 pub fn Wiretap.tick(edit self, now: Duration) {
   // Before any bulk goes out, each keystroke that's within its limit has been acknowledged, or has
   // gone out on the same route. One that was sent only before a resume doesn't count, and nor does
-  // one that was sent before or during a timeout of silence.
+  // one that was sent before or during a lull.
   claim every bulk in old @wire.size..@wire.size {
     if @wire[bulk] is :to_relay(leg, :traffic(:chunk(chunk)))
         and @end.channels.all[chunk.channel].kind is :bulk {
@@ -90,7 +89,7 @@ pub fn Wiretap.tick(edit self, now: Duration) {
             channel.sender.written(),
             channel.sender.limit,
           ) {
-            not @has_timed_out(now)
+            not @is_in_lull(now)
               and any i in @in_touch_from..bulk { @wire[i].carries(leg.route, index, offset) }
           }
         }

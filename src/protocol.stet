@@ -105,12 +105,13 @@ pub fn Timing.for_hop(longest_delay: Duration) -> Timing {
 // How often a message that may be lost is repeated.
 pub fn Timing.heartbeat(self) -> Duration { @timeout / 2 }
 
-// How long an end hears nothing before it doubts that what it sent got through. A working route is
-// never so quiet. It's a tick short of the timeout, since even a hop with no delay takes a tick.
-pub fn Timing.lull(self) -> Duration { @timeout - 1ms }
-
 // How long a relay waits for a peer's answer, and then relies on it.
 pub fn Timing.peer_timeout(self) -> Duration { @timeout * 2 }
 
-// How long a client hears nothing from its host before it looks for another relay.
+// An end that has heard nothing on its route for this long is in a *lull*, and doubts that what it
+// sent got through. A route that loses nothing never has one. It's a tick short of the timeout that
+// README.md gives, since even a hop with no delay takes a tick.
+pub fn Timing.lull(self) -> Duration { @timeout - 1ms }
+
+// Hearing nothing for this long is a *silence*, after which a client searches for another relay.
 pub fn Timing.silence(self) -> Duration { @timeout * 4 }

@@ -313,11 +313,11 @@ pub fn Relay.tick(edit self, now: Duration, edit out: List<Packet>) {
   }
 
   if @is_draining or @move is not none { @drain(now, edit out) }
-  @remind_silent_ends(now, edit out)
+  @remind_unheard_ends(now, edit out)
 }
 
-// A silent end has either missed its `resume`, or moved on, and then it answers `superseded`.
-fn Relay.remind_silent_ends(edit self, now: Duration, edit out: List<Packet>) {
+// An unheard end has either missed its `resume`, or moved on, and then it answers `superseded`.
+fn Relay.remind_unheard_ends(edit self, now: Duration, edit out: List<Packet>) {
   claim @has_ledgers_of(old self) and @has_counts_of(old self)
   claim every id, session in @sessions { session.route == (old @sessions)[id].route }
   claim every i in old out.size..out.size { out[i] is :to_end(_, :resume(_)) }
