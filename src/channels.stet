@@ -31,11 +31,6 @@ pub fn Channels.new(terms: [Terms]) -> Channels {
   }
 }
 
-// Whether the channel has a keystroke that it's allowed to send, at or after offset `from`.
-pub spec fn has_keystroke(channel: Channel, from: Int) -> Bool {
-  channel.kind is :keys and from < channel.sender.written() and from < channel.sender.limit
-}
-
 // Whether no keys channel has anything that it could send now.
 pub spec fn Channels.has_sent_its_keys(self) -> Bool {
   every channel in @all { channel.kind is :bulk or not channel.sender.is_ready() }
@@ -59,10 +54,6 @@ pub spec fn Channel.has_only_sent(self, before: Channel) -> Bool {
 // Sends from the channel whose turn it is, or returns none if no channel is ready.
 pub fn Channels.send(edit self, max_bytes: Size) -> Chunk? {
   // Bulk is never sent while a keystroke could be.
-  claim if result is some(chunk) and (old @all)[chunk.channel].kind is :bulk {
-    every channel in old @all { not has_keystroke(channel, channel.sender.next) }
-  }
-
   claim if result is some(chunk) and (old @all)[chunk.channel].kind is :bulk {
     (old self).has_sent_its_keys()
   }
