@@ -74,7 +74,8 @@ fn World.is_settled(self) -> Bool {
   }
 
   for id, conversation in @conversations {
-    if conversation.end(:client).may_search_soon(@now) or @holder_count(id) != 1 { return false }
+    if conversation.end(:client).search.may_ask_soon(@now, @timing) { return false }
+    if @holder_count(id) != 1 { return false }
   }
 
   @network.carries_only_traffic()

@@ -1,9 +1,13 @@
 // The rules that a client or a host follows. Like a relay, it's given the time and its packets, and
-// adds those that it sends to `out`.
+// adds those that it sends to `out`. Besides its channels, it keeps three timers:
+// - Its heartbeat sends receipts, so that the other end always has something to hear.
+// - A lull begins when it has heard nothing for a timeout. Bulk then waits for keystrokes.
+// - A client's search begins when that has grown to a silence, of four timeouts.
 import ./channels { Channels, Kind, Terms }
 import ./ledger { Ledger, Side }
 import ./protocol { Leg, Packet, Route, SessionId, Timing, ToEnd, ToRelay, Traffic }
 import ./receiver { Delivery, Receiver }
+import ./search { Search }
 import ./sender { Sender }
 import ./stream { Receipt, Segment }
 
@@ -22,11 +26,9 @@ pub type Endpoint {
   pub readonly route: Route,
   pub readonly is_paused: Bool = false,
   pub readonly channels: Channels,
-  pub readonly lull_at: Duration,  // A resume, or traffic on its route, puts this off.
-  receipts_due_at: Duration = 0s,
-  join_due_at: Duration,  // This is put off for as long as traffic arrives.
-  join_attempts: Int = 0,
-  pub readonly asked_epoch: Int = 0,  // That of its last join, in this search or an earlier one.
+  heartbeat_due_at: Duration = 0s,  // News for the other end or the relay brings this forward.
+  pub readonly lull_at: Duration,
+  pub readonly search: Search,
 }
   claim every method {
     @session == old @session and @side == old @side and @channels.all.size == old @channels.all.size
@@ -54,7 +56,7 @@ pub fn Endpoint.new(config: Config, leg: Leg, terms: [Terms]) -> Endpoint {
     route: leg.route,
     channels: Channels(terms),
     lull_at: config.timing.lull(),
-    join_due_at: config.timing.silence(),
+    search: Search(config.timing),
   }
 }
 
@@ -78,7 +80,7 @@ pub fn Endpoint.close(edit self, channel: Size) { @channels.all[channel].sender.
 
 pub fn Endpoint.read(edit self, now: Duration, channel: Size) -> Delivery {
   delivery = @channels.all[channel].receiver.read()
-  if not delivery.bytes.is_empty() { @receipts_due_at = now }
+  if not delivery.bytes.is_empty() { @heartbeat_due_at = now }
   delivery
 }
 
@@ -164,7 +166,7 @@ fn Endpoint.accept(edit self, now: Duration, traffic: Traffic) {
   match traffic {
     :chunk(chunk) => {
       @channels.all[chunk.channel].receiver.accept(chunk.segment)
-      @receipts_due_at = now
+      @heartbeat_due_at = now
     }
     :receipts(receipts) => @channels.acknowledge(now, receipts)
   }
@@ -174,7 +176,7 @@ fn Endpoint.accept(edit self, now: Duration, traffic: Traffic) {
 fn Endpoint.pause(edit self, now: Duration, route: Route) {
   @route = route
   @is_paused = true
-  @receipts_due_at = now
+  @heartbeat_due_at = now
 }
 
 fn Endpoint.resume(edit self, now: Duration, route: Route, ledger: Ledger) {
@@ -192,7 +194,7 @@ fn Endpoint.resume(edit self, now: Duration, route: Route, ledger: Ledger) {
 
   @route = route
   @is_paused = false
-  @receipts_due_at = now
+  @heartbeat_due_at = now
   @note_heard(now)
   for index, state in ledger.sent_by(@side.other()) {
     if state.closing_notice() is some(notice) { @channels.all[index].receiver.accept(notice) }
@@ -274,23 +276,19 @@ pub fn Endpoint.tick(edit self, now: Duration, edit out: List<Packet>) {
   claim @skips_nothing(old @channels, out, old out.size)
 
   // It sends at most one join, for a later epoch than any that it has followed or asked for.
-  claim @asked_epoch >= old @asked_epoch
+  claim @search.asked_epoch >= old @search.asked_epoch
   claim every i in old out.size..out.size {
     if out[i].join() is some(route) {
-      route.epoch == @asked_epoch
-        and route.epoch > max(old @asked_epoch, @route.epoch)
+      route.epoch == @search.asked_epoch
+        and route.epoch > max(old @search.asked_epoch, @route.epoch)
         and every earlier in old out.size..i { out[earlier].join() is none }
     }
   }
 
-  if now >= @receipts_due_at {
-    out.push(@packet(@route, :traffic(:receipts(@channels.receipts()))))
-    if @is_paused { out.push(@packet(@route, :paused(@channels.sent()))) }
-    @receipts_due_at = now + @config.timing.heartbeat()
-  }
+  if now >= @heartbeat_due_at { @send_heartbeat(now, edit out) }
 
   // Only the client looks for a relay, so that the two ends don't pull different ways.
-  if @side is :client and now >= @join_due_at { @ask_to_join(now, edit out) }
+  if @side is :client and @search.is_due(now) { @ask_to_join(now, edit out) }
 
   if not @is_paused {
     @channels.rewind_overdue(now, @config.timing.timeout)
@@ -298,11 +296,17 @@ pub fn Endpoint.tick(edit self, now: Duration, edit out: List<Packet>) {
   }
 }
 
-fn Endpoint.is_in_lull(self, now: Duration) -> Bool { now >= @lull_at }
+fn Endpoint.send_heartbeat(edit self, now: Duration, edit out: List<Packet>) {
+  out.push(@packet(@route, :traffic(:receipts(@channels.receipts()))))
+  if @is_paused { out.push(@packet(@route, :paused(@channels.sent()))) }
+  @heartbeat_due_at = now + @config.timing.heartbeat()
+}
 
-// In a lull, the route may have swallowed the keystrokes, and may work again at any moment. Bulk
-// that was sent then would overtake them.
-fn Endpoint.holds_bulk(self, now: Duration) -> Bool { @is_in_lull(now) and @channels.awaits_keys() }
+// The endpoint stays on its route until a relay takes it, since the silence may only be bad luck.
+fn Endpoint.ask_to_join(edit self, now: Duration, edit out: List<Packet>) {
+  route = @search.next_route(now, @config.timing, @session, @route, @config.relay_count)
+  out.push(@packet(route, :join(@channels.all.size)))
+}
 
 fn Endpoint.send_chunks(edit self, now: Duration, edit out: List<Packet>) {
   claim every i, channel in @channels.all { channel.has_only_sent((old @channels.all)[i]) }
@@ -327,31 +331,17 @@ fn Endpoint.send_chunks(edit self, now: Duration, edit out: List<Packet>) {
   }
 }
 
-// Asks the next relay in turn to take the session. The endpoint stays on its route until one does,
-// since the silence may only be bad luck.
-fn Endpoint.ask_to_join(edit self, now: Duration, edit out: List<Packet>) {
-  @join_attempts += 1
-
-  // Sessions start from different relays, so that they don't all land on one.
-  spread = @session % max(@config.relay_count - 1, 1)
-  relay = (@route.relay + spread + @join_attempts) % @config.relay_count
-
-  // The host may be following any route that was ever asked for, and would refuse an earlier one.
-  @asked_epoch = max(@asked_epoch, @route.epoch) + 1
-  out.push(@packet(Route { epoch: @asked_epoch, relay }, :join(@channels.all.size)))
-  @join_due_at = now + @config.timing.heartbeat()
-}
-
-// Whether a client could ask for a relay before a heartbeat has had time to come and put that off.
-pub fn Endpoint.may_search_soon(self, now: Duration) -> Bool {
-  @join_due_at <= now + @config.timing.timeout
-}
-
+// A resume, or traffic on its route, puts off both the lull and the search.
 fn Endpoint.note_heard(edit self, now: Duration) {
   @lull_at = now + @config.timing.lull()
-  @join_due_at = now + @config.timing.silence()
-  @join_attempts = 0
+  @search.put_off(now, @config.timing)
 }
+
+fn Endpoint.is_in_lull(self, now: Duration) -> Bool { now >= @lull_at }
+
+// In a lull, the route may have swallowed the keystrokes, and may work again at any moment. Bulk
+// that was sent then would overtake them.
+fn Endpoint.holds_bulk(self, now: Duration) -> Bool { @is_in_lull(now) and @channels.awaits_keys() }
 
 fn Endpoint.packet(self, route: Route, take message: ToRelay) -> Packet {
   :to_relay(Leg { session: @session, side: @side, route }, message)

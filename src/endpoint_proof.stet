@@ -45,7 +45,7 @@ pub type Wiretap {
   }
 
   claim every packet in @wire {
-    if packet.join() is some(route) { route.epoch <= @end.asked_epoch }
+    if packet.join() is some(route) { route.epoch <= @end.search.asked_epoch }
   }
 
 pub fn Wiretap.new(config: Config, leg: Leg, terms: [Terms]) -> Wiretap {
