@@ -109,7 +109,7 @@ test "through any faults, a relay gains a session only within the script's lates
     for relay, capacity in latest {
       held = playback.sessions_on(relay)
       expect held.size <= capacity or held.all(id => before[relay].has(id))
-      expect playback.machine(relay).relay.capacity() == max(capacity, held.size)
+      expect playback.machine(relay).relay.capacity_in_force() == max(capacity, held.size)
     }
   }
 

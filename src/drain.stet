@@ -291,8 +291,8 @@ pub fn Relay.receive_from_peer(
   // Each answer gives the room that's left once the message has been dealt with.
   claim every i in old out.size..out.size {
     out[i] is :to_peer(_, _, answer) and match answer.room() {
-      some(room) => room.at == now and @capacity() == @sessions.size + room.places
-      none => @capacity() is none
+      some(room) => room.at == now and @capacity_in_force() == @sessions.size + room.places
+      none => @capacity_in_force() is none
     }
   }
 

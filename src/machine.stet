@@ -33,8 +33,8 @@ pub type Machine {
   // Only a roll switches it off or on.
   claim every method except [switch_off, switch_on] { @is_off == old @is_off }
 
-pub fn Machine.new(id: RelayId, relay_count: Size, timing: Timing, capacity: Capacity?) -> Machine {
-  Machine { relay: Relay(id, relay_count, timing, capacity) }
+pub fn Machine.new(id: RelayId, relay_count: Size, timing: Timing, setting: Capacity?) -> Machine {
+  Machine { relay: Relay(id, relay_count, timing, setting) }
 }
 
 fn Machine.is_down(self) -> Bool { @crash_spells > 0 or @is_off }
@@ -68,11 +68,11 @@ pub fn Machine.receive_from_peer(
   @most_sessions = max(@most_sessions, @relay.session_count())
 }
 
-pub fn Machine.set_capacity(edit self, capacity: Capacity) {
-  claim @relay.capacity_setting == capacity
+pub fn Machine.set_capacity(edit self, setting: Capacity) {
+  claim @relay.capacity_setting == setting
   claim @relay.has_ledgers_of(old @relay) and @is_reachable() == (old self).is_reachable()
 
-  @relay.set_capacity(capacity)
+  @relay.set_capacity(setting)
 }
 
 pub fn Machine.isolate(edit self, change: Int) { @isolation_spells += change }

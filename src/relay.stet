@@ -32,13 +32,13 @@ pub type Relay {
   poll_due_at: Duration = 0s,
   move: Move? = none,
 }
-  // It never holds more sessions than its capacity. That follows from how `capacity` is worked out,
+  // It never holds more sessions than the capacity in force. That follows from how it's worked out,
   // so what matters is that only the engineer sets or raises it.
-  claim if @capacity() is some(capacity) { @sessions.size <= capacity }
+  claim if @capacity_in_force() is some(capacity) { @sessions.size <= capacity }
   claim every method except [session, set_capacity] {
     @capacity_setting == old @capacity_setting
-      and if (old self).capacity() is some(before) {
-        @capacity() is some(after) and after <= before
+      and if (old self).capacity_in_force() is some(before) {
+        @capacity_in_force() is some(after) and after <= before
       }
   }
 
@@ -66,16 +66,17 @@ pub type Relay {
   // Only the engineer begins or ends a drain.
   claim every method except [session, set_draining] { @is_draining == old @is_draining }
 
-pub fn Relay.new(id: RelayId, relay_count: Size, timing: Timing, capacity: Capacity?) -> Relay {
-  claim result.capacity_setting == capacity and result.capacity() == capacity
+pub fn Relay.new(id: RelayId, relay_count: Size, timing: Timing, setting: Capacity?) -> Relay {
+  claim result.capacity_setting == setting and result.capacity_in_force() == setting
 
-  Relay { id, relay_count, timing, capacity_setting: capacity }
+  Relay { id, relay_count, timing, capacity_setting: setting }
 }
 
 // What's left after a crash: just the relay's settings, and a count of its restarts.
 pub fn Relay.restarted(self) -> Relay {
   claim result.sessions.is_empty() and result.is_draining == @is_draining
-  claim result.capacity_setting == @capacity_setting and result.capacity() == @capacity_setting
+  claim result.capacity_setting == @capacity_setting
+    and result.capacity_in_force() == @capacity_setting
 
   Relay {
     ..Relay(@id, @relay_count, @timing, @capacity_setting),
@@ -86,25 +87,27 @@ pub fn Relay.restarted(self) -> Relay {
 
 pub fn Relay.set_draining(edit self, is_draining: Bool) { @is_draining = is_draining }
 
-pub fn Relay.set_capacity(edit self, capacity: Capacity) {
-  claim @capacity_setting == capacity and @capacity() == max(capacity, @sessions.size)
+pub fn Relay.set_capacity(edit self, setting: Capacity) {
+  claim @capacity_setting == setting and @capacity_in_force() == max(setting, @sessions.size)
 
   // Nothing else changes, so each session keeps its place, its route and its ledger.
   claim identical(self, Relay { ..old self, capacity_setting: @capacity_setting })
 
-  @capacity_setting = capacity
+  @capacity_setting = setting
 }
 
-// The capacity in force. A place that's in use can't be taken back, so a lower setting comes into
-// force a place at a time, as sessions leave.
-pub fn Relay.capacity(self) -> Capacity? { max(try @capacity_setting, @sessions.size) }
+// A place that's in use can't be taken back, so a lower setting comes into force a place at a time,
+// as sessions leave.
+pub fn Relay.capacity_in_force(self) -> Capacity? { max(try @capacity_setting, @sessions.size) }
 
 pub fn Relay.session_count(self) -> Size { @sessions.size }
 
-fn Relay.is_full(self) -> Bool { @capacity() is some(capacity) and @sessions.size >= capacity }
+fn Relay.is_full(self) -> Bool {
+  @capacity_in_force() is some(capacity) and @sessions.size >= capacity
+}
 
 fn Relay.room(self, now: Duration) -> Room? {
-  Room { at: now, places: (try @capacity()) - @sessions.size }
+  Room { at: now, places: (try @capacity_in_force()) - @sessions.size }
 }
 
 // Whether it would give the session a new route here. One that it holds needs no new place.
@@ -159,7 +162,7 @@ spec fn Relay.takes_nothing_back(self, before: Relay) -> Bool {
 
 // Whether it has to turn the session away.
 spec fn Relay.is_closed_to(self, id: SessionId) -> Bool {
-  @is_draining or (@capacity() == @sessions.size and not @sessions.has(id))
+  @is_draining or (@capacity_in_force() == @sessions.size and not @sessions.has(id))
 }
 
 // Starts to carry a session, unless it already does so on this route or a later one, or it's

@@ -250,22 +250,22 @@ test "a relay's next answer has its new capacity, which outlasts a restart" {
   var relay = relay_with(1, capacity: each(none, 1, 9))
   relay.set_capacity(3)
   expect relay.told(0s, 2, :poll) == [:to_peer(0, 2, :load(1, Room { at: 0s, places: 2 }))]
-  expect relay.restarted().capacity() == 3
+  expect relay.restarted().capacity_in_force() == 3
 }
 
 test "a capacity that's set below what a relay holds falls as sessions leave, and lets none in" {
   var relay = relay_with(3, capacity: each(none, 3, 9))
   relay.set_capacity(1)
-  expect relay.restarted().capacity() == 1
+  expect relay.restarted().capacity_in_force() == 1
   offer = Offer { session: 7, route: here, ledger: Ledger(1), recent_bytes: 0 }
   for held in reverse 1..=3 {
     _ = relay.answers(0s, leg(:client, session: 7), :join(1))
     expect relay.told(0s, 2, :offer(offer))
       == [:to_peer(0, 2, :refused(7, here, Room { at: 0s, places: 0 }))]
-    expect relay.session_count() == held and relay.capacity() == held
+    expect relay.session_count() == held and relay.capacity_in_force() == held
     _ = relay.answers(0s, leg(:host, session: held - 1), :superseded)
   }
 
   _ = relay.told(0s, 2, :offer(offer))
-  expect relay.sessions.keys() == [7] and relay.capacity() == 1
+  expect relay.sessions.keys() == [7] and relay.capacity_in_force() == 1
 }

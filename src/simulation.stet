@@ -154,7 +154,7 @@ fn World.outcome(self, script: Script) -> Outcome {
     relays: @machines.map(machine => Occupancy {
       most: machine.most_sessions,
       at_end: machine.relay.session_count(),
-      capacity: machine.relay.capacity(),
+      capacity: machine.relay.capacity_in_force(),
     }),
     turns: @roll?.turns else [],
     packets_sent: @network.sent,
