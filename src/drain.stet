@@ -334,15 +334,14 @@ pub fn Relay.receive_from_peer(
   }
 }
 
+// An offer comes from a relay that has carried the session since this one last did. So unlike a
+// join, it replaces the ledger and the count of a session that's still held here.
 fn Relay.consider(edit self, now: Duration, offer: Offer) -> ToPeer {
   Offer { session: id, route, ledger, recent_bytes } = offer
-  is_repeat = @route_of(id) is some(held) and held >= route
-  if not is_repeat {
-    if not @admits(id) { return :refused(id, route, @room(now)) }
-
-    // It may have accepted this offer before a crash. The ends resend only on a later route.
-    fresh = Route { ..route, restarts: route.restarts + @restarts }
-    @sessions[id] = Session { route: fresh, ledger, recent_bytes, resume_due_at: [now, now] }
+  match @admission(id, route) {
+    :granted => @sessions[id] = Session(now, route.after_restarts(@restarts), ledger, recent_bytes)
+    :repeat => {}
+    :refused => return :refused(id, route, @room(now))
   }
 
   :accepted(id, route, @room(now))

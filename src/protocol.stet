@@ -11,11 +11,13 @@ pub data StreamId { session: SessionId, channel: Size, sender: Side }
 
 // Which relay carries a session. Each change of relay makes a later route, and an endpoint follows
 // the latest that it has heard of. So if two relays claim a session, both ends choose the same one.
+//
+// Routes are compared field by field, so the order of the fields decides which route wins.
 pub data Route {
-  epoch: Int,
-  relay: RelayId,
+  epoch: Int,  // Each offer or join raises it.
+  relay: RelayId,  // This breaks a tie, so no relay can outbid another by the two counts below.
   restarts: Size = 0,  // For a route that was offered, how often the relay had restarted by then.
-  resumptions: Int = 0,
+  resumptions: Int = 0,  // This comes last, since a restart forgets it.
 }
 
 pub Route is Ordered
@@ -25,6 +27,13 @@ pub fn Route.then(self, relay: RelayId) -> Route { Route { epoch: @epoch + 1, re
 // A route by which the same relay can resume a paused session. It's only just later, so it loses to
 // any other relay that the ends may have moved on to.
 pub fn Route.again(self) -> Route { Route { ..self, resumptions: @resumptions + 1 } }
+
+// The route that a relay gives an offered session, once it has restarted `count` times. It may have
+// accepted the same offer before a crash, and the ends resend at once what that swallowed only if
+// they resume on a later route.
+pub fn Route.after_restarts(self, count: Size) -> Route {
+  Route { ..self, restarts: @restarts + count }
+}
 
 // The path between one end of a session and the relay that a route names.
 pub data Leg { session: SessionId, side: Side, route: Route }
@@ -115,3 +124,9 @@ pub fn Timing.lull(self) -> Duration { @timeout - 1ms }
 
 // Hearing nothing for this long is a *silence*, after which a client searches for another relay.
 pub fn Timing.silence(self) -> Duration { @timeout * 4 }
+
+test "a new epoch outranks another relay, which outranks a restart, which outranks a resumption" {
+  route = Route { epoch: 1, relay: 0 }
+  rival = Route { epoch: 1, relay: 1 }
+  expect route < route.again() < route.after_restarts(1) < rival < route.then(0)
+}

@@ -14,9 +14,24 @@ const half_life = 500ms
 data Session {
   route: Route,
   ledger: Ledger,
-  recent_bytes: Int = 0,         // The bytes that it has carried, halved at each half life.
+  recent_bytes: Int,             // The bytes that it has carried, halved at each half life.
   resume_due_at: [Duration; 2],  // For each side. It's put off for as long as that side is heard.
 }
+
+// Both of its ends are due a `resume` at once.
+fn Session.new(now: Duration, route: Route, ledger: Ledger, recent_bytes: Int) -> Session {
+  Session { route, ledger, recent_bytes, resume_due_at: [now, now] }
+}
+
+fn Session.reroute(edit self, now: Duration, route: Route) {
+  @route = route
+  @resume_due_at = [now, now]
+}
+
+type Admission =
+  | granted
+  | repeat  // The relay already holds the session, on that route or a later one.
+  | refused
 
 pub type Relay {
   pub readonly id: RelayId,
@@ -110,9 +125,12 @@ fn Relay.room(self, now: Duration) -> Room? {
   Room { at: now, places: (try @capacity_in_force()) - @sessions.size }
 }
 
-// Whether it would give the session a new route here. One that it holds needs no new place.
-fn Relay.admits(self, id: SessionId) -> Bool {
-  not @is_draining and (@sessions.has(id) or not @is_full())
+// Decides whether to give the session this route, for a join or an offer. A session that it holds
+// needs no new place.
+fn Relay.admission(self, id: SessionId, route: Route) -> Admission {
+  held = @route_of(id)
+  if held is some(present) and present >= route { return :repeat }
+  if @is_draining or (held is none and @is_full()) { :refused } else { :granted }
 }
 
 pub fn Relay.route_of(self, id: SessionId) -> Route? { @sessions.get(id)?.route }
@@ -165,13 +183,13 @@ spec fn Relay.is_closed_to(self, id: SessionId) -> Bool {
   @is_draining or (@capacity_in_force() == @sessions.size and not @sessions.has(id))
 }
 
-// Starts to carry a session, unless it already does so on this route or a later one, or it's
-// draining, or it has no room.
+// Starts to carry a session that no peer has handed over, if it's admitted. A client's join brings
+// no ledger, so a session that's already held keeps the one that it has here, and its count.
 pub fn Relay.adopt(edit self, now: Duration, id: SessionId, route: Route, ledger: Ledger) {
-  if not @admits(id) { return }
+  if @admission(id, route) is not :granted { return }
   match edit @sessions.get(id) {
-    some(session) => if route > session.route { session.reroute(now, route) }
-    none => @sessions[id] = Session { route, ledger, resume_due_at: [now, now] }
+    some(session) => session.reroute(now, route)
+    none => @sessions[id] = Session(now, route, ledger, recent_bytes: 0)
   }
 }
 
@@ -183,11 +201,6 @@ fn Relay.resume_here(edit self, now: Duration, id: SessionId) {
 
 fn Relay.session(self, id: SessionId) -> edit Session {
   @sessions.get(id) else panic("the session's route was just checked")
-}
-
-fn Session.reroute(edit self, now: Duration, route: Route) {
-  @route = route
-  @resume_due_at = [now, now]
 }
 
 // A stream's state once traffic has come by `leg`. Chunks count if they're from its sender, and
