@@ -149,8 +149,8 @@ fn Relay.plan_move(self, now: Duration) -> Move? {
   claim (result is not none) == (not @sessions.is_empty() and @has_live_peer(now))
 
   peer = try @least_loaded_peer(now)
-  session = try @sessions.keys().min_by(id => @session(id).recent_bytes)
-  leaving = @session(session).route
+  session = try @sessions.keys().min_by(id => held_session(@sessions, id).recent_bytes)
+  leaving = held_session(@sessions, session).route
   Move { session, leaving, peer, deadline: now + @timing.timeout, repeat_at: now }
 }
 
@@ -196,7 +196,7 @@ fn Relay.advance(edit self, now: Duration, take move: Move, edit out: List<Packe
 
   // A session that hasn't settled in time has lost packets, which its ends resend on resuming.
   if move.stage is :settling
-      and (now >= move.deadline or move.has_settled(@session(move.session).ledger)) {
+      and (now >= move.deadline or move.has_settled(held_session(@sessions, move.session).ledger)) {
     move.stage = :offering
     move.deadline = now + @timing.peer_timeout()
     move.repeat_at = now
@@ -235,7 +235,7 @@ fn Relay.announce(self, move: Move, edit out: List<Packet>) {
       out.push(:to_end(Leg { session: move.session, side, route: move.leaving }, :pause))
     }
     :offering => {
-      Session { ledger, recent_bytes, .. } = @session(move.session)
+      Session { ledger, recent_bytes, .. } = held_session(@sessions, move.session)
       offer = Offer { session: move.session, route: move.destination(), ledger, recent_bytes }
       out.push(:to_peer(@id, move.peer, :offer(offer)))
     }

@@ -50,7 +50,7 @@ pub type Relay {
   // It never holds more sessions than the capacity in force. That follows from how it's worked out,
   // so what matters is that only the engineer sets or raises it.
   claim if @capacity_in_force() is some(capacity) { @sessions.size <= capacity }
-  claim every method except [session, set_capacity] {
+  claim every method except [set_capacity] {
     @capacity_setting == old @capacity_setting
       and if (old self).capacity_in_force() is some(before) {
         @capacity_in_force() is some(after) and after <= before
@@ -58,28 +58,28 @@ pub type Relay {
   }
 
   // Whenever it gains a session, all that it holds fit within its setting.
-  claim every method except [session] {
+  claim every method {
     if @capacity_setting is some(setting) and @sessions.size > setting {
       every id, _ in @sessions { (old @sessions).has(id) }
     }
   }
 
   // A draining relay never gains a session, so once it's empty it stays empty.
-  claim every method except [session] {
+  claim every method {
     if old @is_draining {
       every id, _ in @sessions { (old @sessions).has(id) }
     }
   }
 
   // Only a peer's own answer can show that it has more room than it had.
-  claim every method except [session, receive_from_peer, note_room] {
+  claim every method except [receive_from_peer, note_room] {
     every id, before in old @rooms {
       @rooms.get(id) is some(known) and known.places <= before.places
     }
   }
 
   // Only the engineer begins or ends a drain.
-  claim every method except [session, set_draining] { @is_draining == old @is_draining }
+  claim every method except [set_draining] { @is_draining == old @is_draining }
 
 pub fn Relay.new(id: RelayId, relay_count: Size, timing: Timing, setting: Capacity?) -> Relay {
   claim result.capacity_setting == setting and result.capacity_in_force() == setting
@@ -195,12 +195,13 @@ pub fn Relay.adopt(edit self, now: Duration, id: SessionId, route: Route, ledger
 
 // Has the ends of a session carry on with this relay, unless they've found another.
 fn Relay.resume_here(edit self, now: Duration, id: SessionId) {
-  edit session = @session(id)
+  edit session = held_session(edit @sessions, id)
   session.reroute(now, session.route.again())
 }
 
-fn Relay.session(self, id: SessionId) -> edit Session {
-  @sessions.get(id) else panic("the session's route was just checked")
+// This isn't a method, since one that lends a place has to be exempt from `claim every method`.
+fn held_session(sessions: Map<SessionId, Session>, id: SessionId) -> edit Session {
+  sessions.get(id) else panic("the session's route was just checked")
 }
 
 // A stream's state once traffic has come by `leg`. Chunks count if they're from its sender, and
@@ -290,7 +291,7 @@ fn Relay.forward(edit self, now: Duration, leg: Leg, traffic: Traffic, edit out:
   }
 
   resume_due_at = now + @timing.timeout
-  edit session = @session(leg.session)
+  edit session = held_session(edit @sessions, leg.session)
   session.resume_due_at[Int(leg.side)] = resume_due_at
   match traffic {
     :chunk(chunk) => {
