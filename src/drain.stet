@@ -5,8 +5,13 @@
 // 4. It drops the session if the peer accepts, and otherwise resumes it here.
 part of relay
 
-// A relay that has answered a poll.
-data Peer { load: Int, answered_at: Duration }
+// What a relay knows of another.
+data Peer {
+  load: Load? = none,  // From its last answer to a poll, unless a move to it has failed since.
+  room: Room? = none,  // From its latest answer of any kind, if it has a capacity.
+}
+
+data Load { session_count: Int, answered_at: Duration }
 
 data Move {
   session: SessionId,
@@ -36,11 +41,14 @@ fn Move.has_settled(self, ledger: Ledger) -> Bool {
   true
 }
 
+spec fn Relay.room_at(self, peer: RelayId) -> Room? { @peers.get(peer)?.room }
+
 // Whether the peer has answered a poll lately, and isn't known to be full.
 spec fn Relay.can_move_to(self, now: Duration, id: RelayId) -> Bool {
   @peers.get(id) is some(peer)
-    and now - peer.answered_at < @timing.peer_timeout()
-    and if @rooms.get(id) is some(room) { room.places > 0 }
+    and peer.load is some(load)
+    and now - load.answered_at < @timing.peer_timeout()
+    and if peer.room is some(room) { room.places > 0 }
 }
 
 spec fn Relay.has_live_peer(self, now: Duration) -> Bool {
@@ -48,8 +56,10 @@ spec fn Relay.has_live_peer(self, now: Duration) -> Bool {
 }
 
 spec fn Relay.is_best_peer(self, now: Duration, id: RelayId) -> Bool {
-  @can_move_to(now, id) and every other, peer in @peers {
-    if @can_move_to(now, other) { @peers[id].load <= peer.load }
+  @can_move_to(now, id) and @peers[id].load is some(chosen) and every other, peer in @peers {
+    if @can_move_to(now, other) {
+      peer.load is some(load) and chosen.session_count <= load.session_count
+    }
   }
 }
 
@@ -155,29 +165,30 @@ fn Relay.plan_move(self, now: Duration) -> Move? {
 }
 
 fn Relay.least_loaded_peer(self, now: Duration) -> RelayId? {
-  live = @peers.entry_list().filter(peer => {
-    now - peer.value.answered_at < @timing.peer_timeout() and not @knows_is_full(peer.key)
+  candidates = @peers.filter_map((id, peer) => {
+    load = try peer.load
+    if now - load.answered_at >= @timing.peer_timeout() or peer.is_full() { return none }
+    (load.session_count, id)
   })
 
-  live.min_by(peer => (peer.value.load, peer.key))?.key
+  (_, id) = try candidates.min()
+  id
 }
 
-fn Relay.knows_is_full(self, peer: RelayId) -> Bool {
-  @rooms.get(peer) is some(room) and room.places <= 0
-}
+fn Peer.is_full(self) -> Bool { @room is some(room) and room.places <= 0 }
 
-fn Relay.note_room(edit self, peer: RelayId, room: Room) {
-  if @rooms.get(peer) is some(known) and not room.outdates(known) { return }
-  @rooms[peer] = room
+fn Peer.note_room(edit self, room: Room) {
+  if @room is some(known) and not room.outdates(known) { return }
+  @room = room
 }
 
 // If the session was on offer, the peer's acceptance is probably late or lost, and a place there
 // has gone. An answer that's still on its way may not count that, so only a later one is believed.
 fn Relay.note_left(edit self, now: Duration, id: SessionId) {
   move = @move else return
-  if move.session == id and move.stage is :offering and @rooms.get(move.peer) is some(room) {
-    @rooms[move.peer] = Room { at: now, places: room.places - 1 }
-  }
+  if move.session != id or move.stage is not :offering { return }
+  edit peer = @peers[move.peer]
+  if peer.room is some(room) { peer.room = Room { at: now, places: room.places - 1 } }
 }
 
 // Returns the move, unless it has been given up.
@@ -244,7 +255,9 @@ fn Relay.announce(self, move: Move, edit out: List<Packet>) {
 
 // If the peer has accepted unheard, the ends stay with it and answer `superseded`.
 fn Relay.give_up(edit self, now: Duration, move: Move) {
-  _ = @peers.swap_remove(move.peer)
+  // The peer may be down or draining, so it has to answer a poll before it's tried again. Its room
+  // is kept, or an old answer that came late could make a full peer seem to have some.
+  @peers[move.peer].load = none
   @resume_here(now, move.session)
 }
 
@@ -298,14 +311,16 @@ pub fn Relay.receive_from_peer(
 
   // It believes a peer that says that it's full, unless that peer has said more since.
   claim if message.room() is some(room) and room.places <= 0 {
-    @rooms.get(from) is some(known) and (known.places <= 0 or known.at > room.at)
+    @room_at(from) is some(known) and (known.places <= 0 or known.at > room.at)
   }
 
   // Only a later answer of its own can show that a full peer has room again.
-  claim every id, before in old @rooms {
-    @rooms.get(id) is some(known)
-      and (known.places <= before.places
-        or (id == from and message.room() == known and known.at > before.at))
+  claim every id, peer in old @peers {
+    if peer.room is some(before) {
+      @room_at(id) is some(known)
+        and (known.places <= before.places
+          or (id == from and message.room() == known and known.at > before.at))
+    }
   }
 
   spec owes_answer = message is :offer(_) or (message is :poll and not old @is_draining)
@@ -314,16 +329,21 @@ pub fn Relay.receive_from_peer(
   claim every i in old out.size..out.size { @vouches_for(out[i]) }
   claim (message is :offer(_) and not old @is_draining) or @takes_nothing_back(old self)
 
-  if message.room() is some(room) { @note_room(from, room) }
+  if message.room() is some(room) { @peers.get_or_insert(from, Peer {}).note_room(room) }
   match message {
     :poll => if not @is_draining {
       out.push(:to_peer(@id, from, :load(@sessions.size, @room(now))))
     }
-    :load(load, _) => @peers[from] = Peer { load, answered_at: now }
+    :load(session_count, _) => {
+      edit peer = @peers.get_or_insert(from, Peer {})
+      peer.load = Load { session_count, answered_at: now }
+    }
     :offer(offer) => out.push(:to_peer(@id, from, @consider(now, offer)))
     :accepted(id, route, _) => if @route_of(id) is some(held) and held < route {
       _ = @sessions.swap_remove(id)
-      if edit @peers.get(from) is some(peer) { peer.load += 1 }
+      if edit @peers.get(from) is some(peer) and edit peer.load is some(load) {
+        load.session_count += 1
+      }
     }
     :refused(id, route, _) => {
       move = @move else return

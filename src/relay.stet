@@ -43,7 +43,6 @@ pub type Relay {
   sessions: Map<SessionId, Session> = Map(),
   halving_due_at: Duration = 0s,
   peers: Map<RelayId, Peer> = Map(),
-  rooms: Map<RelayId, Room> = Map(),  // The latest from each peer that has a capacity.
   poll_due_at: Duration = 0s,
   move: Move? = none,
 }
@@ -72,9 +71,11 @@ pub type Relay {
   }
 
   // Only a peer's own answer can show that it has more room than it had.
-  claim every method except [receive_from_peer, note_room] {
-    every id, before in old @rooms {
-      @rooms.get(id) is some(known) and known.places <= before.places
+  claim every method except [receive_from_peer] {
+    every id, peer in old @peers {
+      if peer.room is some(before) {
+        @room_at(id) is some(known) and known.places <= before.places
+      }
     }
   }
 
