@@ -10,7 +10,7 @@ import ./tally { Tally }
 pub fn format(script: Script, outcome: Outcome) -> Text {
   sections = [
     drain_list(script, outcome),
-    if script.plans_maintenance() { relay_table(script, outcome) } else { "" },
+    if needs_relay_table(script) { relay_table(script, outcome) } else { "" },
     pause_table(script, outcome),
     session_table(script, outcome),
     stream_table(script, outcome),
@@ -46,6 +46,12 @@ fn fate(end: DrainEnd?) -> Text {
     some(:called_off(at)) => "was back in service at {time(at)}, before it was empty"
     none => "never emptied"
   }
+}
+
+// A full report has that table only if the script has a capacity or a roll for it to show.
+fn needs_relay_table(script: Script) -> Bool {
+  not script.capacities.is_empty()
+    or script.events.any(event => event.action is :capacity(_, _) | :roll(_))
 }
 
 fn relay_table(script: Script, outcome: Outcome) -> Text {

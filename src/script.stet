@@ -46,10 +46,6 @@ pub type Condition =
   | isolated(RelayId)  // The relay runs, but no packet gets in or out.
   | stalled(StreamId)  // The application doesn't read the stream.
 
-pub fn Script.plans_maintenance(self) -> Bool {
-  not @capacities.is_empty() or @events.any(event => event.action is :capacity(_, _) | :roll(_))
-}
-
 pub fn Script.channel(self, stream: StreamId) -> read ChannelPlan {
   @sessions[stream.session].channels[stream.channel]
 }
