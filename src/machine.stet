@@ -43,7 +43,7 @@ pub fn Machine.is_reachable(self) -> Bool { not @is_down() and @isolation_spells
 
 pub fn Machine.open(edit self, id: SessionId, route: Route, channel_count: Size) {
   @relay.adopt(0s, id, route, Ledger(channel_count))
-  @most_sessions = max(@most_sessions, @relay.session_count())
+  note_session_count(edit @most_sessions, @relay)
 }
 
 pub fn Machine.receive(
@@ -54,7 +54,7 @@ pub fn Machine.receive(
   edit out: List<Packet>,
 ) {
   @relay.receive(now, leg, message, edit out)
-  @most_sessions = max(@most_sessions, @relay.session_count())
+  note_session_count(edit @most_sessions, @relay)
 }
 
 pub fn Machine.receive_from_peer(
@@ -65,7 +65,13 @@ pub fn Machine.receive_from_peer(
   edit out: List<Packet>,
 ) {
   @relay.receive_from_peer(now, from, message, edit out)
-  @most_sessions = max(@most_sessions, @relay.session_count())
+  note_session_count(edit @most_sessions, @relay)
+}
+
+// Call it whenever the relay may have gained a session. It can't be a method, since Machine's
+// claims don't hold until it has run.
+fn note_session_count(edit most_sessions: Size, relay: Relay) {
+  most_sessions = max(most_sessions, relay.session_count())
 }
 
 pub fn Machine.set_capacity(edit self, setting: Capacity) {

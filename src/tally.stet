@@ -84,14 +84,14 @@ pub fn Tally.note_delivery(edit self, now: Duration, delivery: Delivery) {
 
   @trimmer.trim(edit @unread)
   for byte in delivery.bytes {
-    if @unread.pop_front() != byte { @fault = @fault else :wrong_bytes }
+    if @unread.pop_front() != byte { note_fault(edit @fault, :wrong_bytes) }
   }
 
   @received += delivery.bytes.size
   @all_read = proof_only(@all_read + delivery.bytes)
   follows_notice = @notice_at is not none and (delivery.closes or not delivery.bytes.is_empty())
   is_early = delivery.closes and (not @is_closed or @received != @sent)
-  if follows_notice or is_early { @fault = @fault else :wrong_notice }
+  if follows_notice or is_early { note_fault(edit @fault, :wrong_notice) }
   if delivery.closes {
     @notice_at = now
     @all_notices =
@@ -103,7 +103,7 @@ pub fn Tally.note_delivery(edit self, now: Duration, delivery: Delivery) {
 pub fn Tally.note_limit(edit self, limit: Int) {
   claim (@fault is none) == (old @fault is none and limit <= @received + @window)
 
-  if limit > @received + @window { @report(:over_limit) }
+  if limit > @received + @window { note_fault(edit @fault, :over_limit) }
 }
 
 pub fn Tally.note_segment(edit self, route: Route, segment: Segment) {
@@ -118,14 +118,18 @@ pub fn Tally.note_segment(edit self, route: Route, segment: Segment) {
 // Checks a stream of keystrokes when its endpoint sends bulk. Each that's within the sender's limit
 // must have been acknowledged, or else sent on the same route.
 pub fn Tally.note_bulk(edit self, route: Route, acknowledged: Size, limit: Size) {
-  if max(acknowledged, @transmitted_on(route)) < min(@sent, limit) { @report(:bulk_first) }
+  if max(acknowledged, @transmitted_on(route)) < min(@sent, limit) {
+    note_fault(edit @fault, :bulk_first)
+  }
 }
 
 fn Tally.transmitted_on(self, route: Route) -> Int {
   if @latest_route == route { @transmitted_on_route } else { 0 }
 }
 
-fn Tally.report(edit self, fault: Fault) { @fault = @fault else fault }
+// Only the first fault is kept. This can't be a method, since Tally's claims don't hold in the
+// middle of a delivery.
+fn note_fault(edit first: Fault?, fault: Fault) { first = first else fault }
 
 // How many bytes and closing notices are still to come.
 pub fn Tally.outstanding(self) -> Int {
