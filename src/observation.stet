@@ -18,7 +18,8 @@ spec fn World.is_held(self, id: SessionId) -> Bool {
   }
 }
 
-fn World.observe_sessions(edit self, new_pauses: NewPauses) {
+// It's inline because a call in each tick adds 2% to a run of one idle session.
+inline fn World.observe_sessions(edit self, new_pauses: NewPauses) {
   claim @hides_no_stranded_session()
 
   for id in 0..@stopwatches.size {
