@@ -1,67 +1,95 @@
 # relay-drain
 
-Simulates relay servers that hand live sessions to their peers, so that one can be taken down for
-maintenance. You script the traffic, the drains and the faults. The command compares the bytes sent
-and received, and reports each session's pauses.
+A relay is a server that carries remote sessions, such as terminals and file transfers. Before it's
+taken down for maintenance it has to *drain*, which means handing its live sessions to other relays.
+This command simulates that, so that you can see whether every byte gets through and how long each
+session is paused. You write a script of the traffic, the drains and any faults, and it prints a
+report.
+
+## A first run
+This script is examples/drain.relay. One session types a command and uploads a file, while its relay
+drains.
+
+    relays alpha beta
+    session ops on alpha
+    channel ops/shell keys window 4K
+    channel ops/backup bulk window 64K
+
+    at 0ms send ops/backup up 200K
+    at 0ms close ops/backup up
+    at 0ms type ops/shell up "uptime\n" every 40ms
+    at 100ms drain alpha
+
+Build the command, and give it the script:
 
     stet build -o tmp/relay-drain
-    tmp/relay-drain examples/maintenance.relay
+    tmp/relay-drain examples/drain.relay
 
-That prints:
+It prints this report:
 
-    alpha began to drain at 300ms, and was empty at 516ms.
+    alpha began to drain at 100ms, and was empty at 179ms.
 
-    paused at  session  cause  from   to     pause
-        335ms  console  drain  alpha  gamma   36ms
-        381ms  logs     drain  alpha  beta    39ms
-        429ms  backup   drain  alpha  beta    86ms
-        800ms  backup   crash  beta   gamma  322ms
-        800ms  logs     crash  beta   gamma  390ms
+    paused at  session  cause  from   to    pause
+        130ms  ops      drain  alpha  beta   49ms
 
     session  pauses  longest  total
-    backup        2    322ms  408ms
-    logs          2    390ms  429ms
-    console       1     36ms   36ms
+    ops           1     49ms   49ms
 
-    stream                  sent   received   resent  most unread  window  closed at  result
-    backup/shell up            6          6        0            2   4,096       open  same
-    backup/archive up  1,048,576  1,048,576  523,268       65,536  65,536    2,827ms  same
-    logs/tail up              13         13        0           13  16,384       23ms  same
-    logs/tail down       102,400    102,400   49,152       16,384  16,384    1,489ms  same
-    console/shell up           7          7        0            1   4,096       open  same
+    stream            sent  received  resent  most unread  window  closed at  result
+    ops/shell up         7         7       0            1   4,096       open  same
+    ops/backup up  204,800   204,800       0       20,480  65,536      269ms  same
 
-    The run took 2,828ms, and the network lost 59 of 6,411 packets.
+    The run took 270ms, and the network lost 0 of 874 packets.
     OK: every stream was received as it was sent.
 
-With no file, it reads standard input. `--seed N` gives the network different luck, and the same
-seed always gives the same run. It exits with 0 if all is well, with 1 if a stream is wrong or
-incomplete, a session is left paused, a drain never ends or a roll stops, with 2 for a bad script or
-option, and with 3 if the report can't be written, or 141 if that's because a pipe has closed.
+The first line says how the drain went, and the last is the verdict, which is `OK` or `FAILED`. All
+times are simulated.
+
+The first table has a row for each pause. Here ops stopped at 130ms because of the drain, and was
+running again 49ms later, having moved from alpha to beta. The second table counts each session's
+pauses, and gives the longest and their total.
+
+The third table has a row for each *stream*, which is one direction of a channel. A session joins
+two *ends*, a client and a host, so a stream goes `up` from the client or `down` from the host.
+Streams on which nothing was sent or closed are left out.
+
+| Column | Meaning |
+|-|-|
+| `sent`, `received` | These are the bytes that the script sent, and that the far end read. |
+| `resent` | These bytes went out again. A sender starts again from the first missing byte, so this may count some that had arrived. |
+| `most unread` | This is the most bytes that had left the sender and weren't yet read, at any one time. |
+| `window` | This is the channel's limit on those unread bytes. |
+| `closed at` | This is when the far end learned that the stream had closed. It's `open` if the script didn't close it, and `never` if the closing notice didn't arrive. |
+| `result` | This is `same` if all arrived as it was sent, `INCOMPLETE` if something is missing, or `WRONG` with the reason. |
+
+For a larger run, with three sessions, a lossy network and a crash, try examples/maintenance.relay.
+
+## Options and exit codes
+With no file, the command reads standard input. `--seed N` gives the network different luck, and the
+same seed always gives the same run.
 
 `--summary` prints only a table of the relays, a count of the pauses and the verdict. A script that
 has a capacity, a change of capacity or a roll gets that table in its full report too, after the
-drains.
+drains. "Rolling maintenance" below shows one.
 
-A pause lasts from when either end stops, or the relay is lost, until both ends are on one working
-relay. It leaves out any wait for a resend, so traffic may be held up for longer than its pause. Lost
-packets alone, even all of them, aren't a pause.
-
-A run goes on after its last event until the nodes have settled. So with no loss, it reports the
-pauses, drains, relays and verdict that it would if it ran for ever. With loss, new pauses may never
-stop coming, so it may end before they do, but it's OK only if a working relay holds each session.
+The command exits with 0 if all is well, and with 1 if a stream is wrong or incomplete, a session is
+left paused, a drain never ends or a roll stops. It exits with 2 for a bad script or option, and with
+3 if the report can't be written, or 141 if that's because a pipe has closed.
 
 ## Scripts
-A session joins a client to a host. Each of its channels is two streams: `up` from the client and
-`down` from the host. Declare a name before you use it. Events may be in any order, and those at the
-same time happen in the order of their lines. A word that starts with `#` begins a comment.
+Declare a name before you use it. Events may be in any order, and those at the same time happen in
+the order of their lines. A word that starts with `#` begins a comment.
+
+A *hop* is one packet's trip between an end and a relay, or between two relays. So a byte takes two
+hops to get from a client to its host.
 
 | Line | Meaning |
 |-|-|
 | `relays alpha beta` | Declares relays. |
 | `capacity alpha 100` | The relay holds at most that many sessions, until an event changes that. By default it has no limit. |
-| `network delay 10ms jitter 3ms loss 1% repeat 1% rate 1K` | Sets any of these for the whole run. The first four apply to each hop, and `rate` is the bytes that an endpoint may send in a millisecond. By default the delay is 10ms, the rate is 1K and the rest are 0. |
+| `network delay 10ms jitter 3ms loss 1% repeat 1% rate 1K` | Sets any of these for the whole run. The first four apply to each hop, which takes the delay plus up to the jitter. The `rate` is the bytes that an end may send in a millisecond. By default the delay is 10ms, the rate is 1K and the rest are 0. |
 | `session ops on alpha` | Declares a session that's already open on a relay. |
-| `channel ops/shell keys window 4K` | Declares a `keys` or a `bulk` channel. The window limits the unread bytes in each direction. |
+| `channel ops/shell keys window 4K` | Declares a `keys` channel, for keystrokes, or a `bulk` one, for transfers. The window limits the unread bytes in each direction. |
 | `at 0ms send ops/shell down 2M` | Sends that much filler, or a text such as `"ls\n"`, with JSON's escapes. |
 | `at 0ms type ops/shell up "ls\n" every 80ms` | Sends a text one character at a time. |
 | `at 1s close ops/shell up` | Closes one direction. |
@@ -131,14 +159,35 @@ In its table, `capacity` is the one in force when the run ends, and `most` cover
 
 Relay a still shows 2, because **a place that's in use isn't taken back until its session leaves.**
 A relay that holds more than N keeps its sessions and takes no new ones, and its capacity falls to N
-as they go. It doesn't move them unless you drain it.
+as they go. It doesn't move them unless you drain it. A crash frees every place, so only N sessions
+can come back, and the rest stay paused until there's room somewhere.
 
 The new capacity is a setting of the relay. It can be given while the relay is draining, isolated,
 crashed or switched off, and outlasts all of those. It's set before that millisecond's packets
 arrive. A drain or a client that's waiting for room carries on when it next asks that relay.
 
+## Pauses, and when a run ends
+A pause lasts from when either end stops, or the relay is lost, until both ends are on one working
+relay. It leaves out any wait for a resend, so traffic may be held up for longer than its pause. Lost
+packets alone, even all of them, aren't a pause.
+
+A pause's cause is `drain`, `crash`, `isolation` or `silence`. The last means that the client heard
+nothing for so long that it left a working relay, even one that was draining. A move that fails is a
+pause from a relay to itself.
+
+A run goes on after its last event until the *nodes*, which are the relays and the ends, have
+settled. So with no loss, it reports the pauses, drains, relays and verdict that it would if it ran
+for ever. With loss, new pauses may never stop coming, so it may end before they do, but it's OK only
+if a working relay holds each session. NOTES.md says exactly when a run ends or is given up.
+
 ## How a session moves
-Endpoints keep each byte until the far end acknowledges it. A relay keeps only a ledger: how much of
+The nodes measure their waits in *timeouts*. A timeout is four of the longest hops, plus 20ms, so it
+outlasts a round trip between a client and its host. By default it's 60ms.
+
+A session's *route* is its path through one relay. Routes are ordered, and each move or resume makes
+a later one.
+
+An end keeps each byte until the far end acknowledges it. A relay keeps only a ledger: how much of
 each stream has been received, how much its sender may send, and whether it has closed.
 
 1. A draining relay polls its peers, and picks the session with the least recent traffic.
@@ -147,32 +196,53 @@ each stream has been received, how much its sender may send, and whether it has 
    fails.
 4. The peer tells both ends to resume. They send whatever isn't acknowledged, keystrokes first.
 
-If a relay goes silent, the client asks the others in turn, and one starts with a blank ledger. When
+The ends send each other a heartbeat twice in a timeout. Four timeouts with nothing heard are a
+*silence*, after which the client asks the relays in turn, and one starts with a blank ledger. When
 two relays claim a session, both ends follow the later route. A relay that resumes a session itself
 loses to any that the ends have moved on to.
 
 A session may also sit out an isolation, on the relay that it has. An end that has heard nothing for
-a *timeout* (four of the longest hops, plus 20ms) holds its bulk back while any keystroke is
-unacknowledged, and sends those keystrokes again when it next hears. So with no loss or jitter,
-**after an isolation of at least a timeout and two hops (80ms by default),** no bulk that's sent or
-resent after a keystroke was typed arrives before it, in either direction. Keystrokes whose own
-window is full hold nothing back. A shorter isolation may be treated as packet loss, so bulk may
-overtake a keystroke that it swallowed.
+a timeout is in a *lull*. It holds its bulk back while any keystroke is unacknowledged, and sends
+those keystrokes again when it next hears. So with no loss or jitter, **after an isolation of at
+least a timeout and two hops (80ms by default),** no bulk that's sent or resent after a keystroke was
+typed arrives before it, in either direction. Keystrokes whose own window is full hold nothing back.
+A shorter isolation may be treated as packet loss, so bulk may overtake a keystroke that it
+swallowed.
 
 A full relay turns away offers and clients, except for sessions that it holds. Its answers to a peer
 say how much room it has left and when, so a drain pauses nothing for a peer that it knows is full.
 No place is reserved, so if two drains want the last one, the second is refused after a pause.
 
-The nodes' rules are in src/relay.stet, src/drain.stet and src/endpoint.stet, and their packets are
-in src/protocol.stet. src/simulation.stet drives them, and src/roll.stet plays a roll.
+## Where the code is
+A relay's rules are in src/relay.stet and src/drain.stet, and an end's are in src/endpoint.stet and
+src/search.stet. Their packets are in src/protocol.stet.
+
+src/simulation.stet drives them, with three parts: src/transit.stet carries packets,
+src/observation.stet finds pauses and their causes, and src/ending.stet decides when a run is over.
+src/roll.stet plays a roll.
+
+Each module's tests are beside it. Whole runs are also tested by subject, in src/keystrokes.tests,
+src/outages.tests and src/capacity.tests, and on generated scripts in src/chaos.tests. The tests
+share the helpers in src/outcomes.tests and src/stories.tests, and `Playback` in
+src/simulation.tests. The scripts in test/ run the built command.
 
 ## What's proved, and what's tested
+This is how far each promise in SPEC.md is proved:
+- **Bytes come once and in order, and the closing notice comes last.** It's proved that whatever
+  arrives obeys that, in each direction by itself. That it all does arrive is only tested.
+- **A move never enlarges a sender's allowance.** It's proved that a sender is never allowed more
+  than one window beyond what has been read.
+- **Waiting keystrokes go before bulk on a resume.** It's proved that they're sent first, unless
+  their own window is full. That they also arrive first is only tested.
+- **Quiet sessions move first.** It's proved that a relay picks the quietest by its own count of
+  bytes. That the move then finishes is only tested.
+- **The command compares the bytes, and reports the pauses.** It's proved that it exits with 0 only
+  if the bytes that it recorded match. The times and causes of pauses are only tested.
+
 The proofs are about the rules that the nodes follow, and about the verdict. The simulation around
 them is only tested: playing the script's events at the right times, carrying packets, timing pauses,
 deciding when a run is over and printing the report. No proof says that the command can't panic, or
 that anything does arrive in the end.
-
-Below, a session's *route* is its path through one relay. Each move or resume makes a later route.
 
 **Proved of each stream,** under any loss, repeats, reordering, drains, changes of capacity and
 crashes of relays (src/stream_proof.stet):
@@ -182,16 +252,16 @@ crashes of relays (src/stream_proof.stet):
 - A sender is never allowed more than one window beyond what has been read, however often it moves.
 - A sender forgets no byte that the receiver doesn't have.
 
-That proof uses the endpoints and relays that the command runs. It assumes that nobody forges a
+That proof uses the ends and relays that the command runs. It assumes that nobody forges a
 packet of the session, and that an end is handed only the packets addressed to it.
 
-**Proved of an endpoint,** whatever it's told (src/endpoint_proof.stet, src/endpoint.stet):
-- Keystrokes go out before bulk. After a resume or a timeout of silence, those that aren't
-  acknowledged go out again before bulk. But bulk doesn't wait for keystrokes whose own window is
-  full. That a long isolation makes such a silence, and what then arrives first, is only tested.
+**Proved of an end,** whatever it's told (src/endpoint_proof.stet, src/endpoint.stet):
+- Keystrokes go out before bulk. After a resume or a lull, those that aren't acknowledged go out
+  again before bulk. But bulk doesn't wait for keystrokes whose own window is full. That a long
+  isolation makes a lull, and what then arrives first, is only tested.
 - Once it's told to pause on its route, it sends no data until it's told to resume on a later one.
 - In each millisecond when it isn't paused, it sends its whole rate or all that's ready, except for
-  bulk that it's holding back in a silence.
+  bulk that it's holding back in a lull.
 - When a client looks for a relay, it asks for a later route than any that it has asked for before.
 
 **Proved of a relay** (src/relay.stet, src/drain.stet):
@@ -216,8 +286,9 @@ packet of the session, and that an end is handed only the packets addressed to i
 - It starts a move whenever it has a session, no move under way, and a peer that has answered lately
   and isn't known to be full. With no such peer, it starts none.
 - It picks its quietest session, and the least loaded of those peers.
-- The quietest session is the one with the lowest count of bytes forwarded. That count is halved
-  every 500 ms, goes with the session in an offer, and starts again from 0 after a crash.
+- The quietest session is the one with the lowest count of bytes forwarded. That count is halved and
+  rounded down every 500 ms, goes with the session in an offer, and starts again from 0 after a
+  crash.
 
 That it polls its peers and learns their true loads, and that a move then ends, is only tested.
 
@@ -227,8 +298,8 @@ That it polls its peers and learns their true loads, and that a move then ends, 
 
 When each turn begins and ends, and how, is only tested.
 
-**Proved of the verdict** (src/main.stet, src/simulation.stet, src/tally.stet, src/pauses.stet),
-given what the simulation recorded:
+**Proved of the verdict** (src/main.stet, src/simulation.stet and its parts, src/tally.stet,
+src/pauses.stet), given what the simulation recorded:
 - A run exits with 0 only if every stream is intact, every pause and drain has ended, and every turn
   of a roll is `done`.
 - It exits with 0 only if, when it ends, each session is held by a relay that isn't crashed, isolated

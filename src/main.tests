@@ -1,8 +1,10 @@
 // These tests run the real main on a simulated machine.
 import server/scenarios { CommandResult, run_command, start_command }
 
-const example: [u8] = embed "../examples/maintenance.relay"
-const example_report: [u8] = embed "../examples/maintenance.out"
+const drain_example: [u8] = embed "../examples/drain.relay"
+const drain_report: [u8] = embed "../examples/drain.out"
+const maintenance_example: [u8] = embed "../examples/maintenance.relay"
+const maintenance_report: [u8] = embed "../examples/maintenance.out"
 
 const crash = """
   relays a b
@@ -118,10 +120,12 @@ test "a report says how each drain ended" with scenarios {
   })
 }
 
-test "the example in README.md" with scenarios {
+test "the examples that README.md names give the reports beside them" with scenarios {
   with_tool(() => {
-    expect run_command("", input: example.utf8_lossy())
-      == CommandResult { stdout: example_report.utf8_lossy() }
+    expect run_command("", input: drain_example.utf8_lossy())
+      == CommandResult { stdout: drain_report.utf8_lossy() }
+    expect run_command("", input: maintenance_example.utf8_lossy())
+      == CommandResult { stdout: maintenance_report.utf8_lossy() }
   })
 }
 
