@@ -52,7 +52,7 @@ test "all relays but one drain fully, and resend nothing unless packets are lost
 // Bytes of the script that reach a relay at one time.
 data Burst { arrives_at: Duration, size: Int }
 
-// A session's quietness as NOTES.md defines it, worked out from the script alone.
+// A session's quietness as README.md defines it, worked out from the script alone.
 fn recent_bytes(bursts: [Burst], now: Duration) -> Int {
   var count = 0, from = -1ms
   for halvings in 0..=now.ms() / 500 {
