@@ -228,8 +228,8 @@ src/simulation.tests. The scripts in test/ run the built command.
 
 ## What's proved, and what's tested
 This is how far each promise in SPEC.md is proved:
-- **Bytes come once and in order, and the closing notice comes last.** It's proved that whatever
-  arrives obeys that, in each direction by itself. That it all does arrive is only tested.
+- **Bytes come once and in order, and the closing notice comes last.** That's proved of all that the
+  far end reads, in each direction by itself. That everything does arrive is only tested.
 - **A move never enlarges a sender's allowance.** It's proved that a sender is never allowed more
   than one window beyond what has been read.
 - **Waiting keystrokes go before bulk on a resume.** It's proved that they're sent first, unless
